@@ -1,0 +1,13 @@
+# Notes
+
+## Open questions about the spec
+- **Is being in a group "access"?** Here it isn't: access means resources. So a plan may take a group out of another even though other people then drop out of the outer group, as long as each of them still reaches every resource that they did. If a group matters in itself, as a mailing list does, list it as a resource that's granted to that group.
+- **Should the person's other losses count?** Here they don't. The spec asks for the fewest removals, so those losses are reported and not minimized, even between plans of equal length.
+
+## Rules that must always hold
+1. Once the plan is carried out, the person can't reach the resource by any chain.
+2. With all the removals applied together, everyone else has exactly the access that they had, to every resource.
+3. A plan only removes memberships that exist, and no shorter plan keeps rules 1 and 2.
+4. I'm told everything else that the person would lose, and nothing that they'd keep.
+5. Groups that are nested in a circle never hang the search or hide a chain.
+6. An export that's damaged or ambiguous is refused, so I never get a plan that's based on a guess.
