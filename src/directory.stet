@@ -1,0 +1,47 @@
+// A directory as one graph. Users, groups and resources are its nodes, and memberships and grants
+// are its links. A user has access to a resource if a chain of links leads from one to the other.
+
+pub type Kind = user | group | resource
+pub data Node { kind: Kind, name: Text }
+
+// A membership links a user or a group to a group. A grant links a group to a resource.
+pub data Link { from: Size, to: Size }
+
+// Nodes and links are known by their positions in these lists. A set of links, such as those that a
+// plan removes, is a list with one flag for each link.
+pub type Directory {
+  pub readonly nodes: List<Node>,
+  pub readonly links: List<Link>,
+  pub readonly links_from: List<List<Size>>,
+  pub readonly links_to: List<List<Size>>,
+}
+
+pub fn Directory.new(take nodes: List<Node>, take links: List<Link>) -> Directory {
+  require every i in 0..links.size { can_link(nodes, links[i]) }
+
+  var links_from = List.filled(nodes.size, List<Size>())
+  var links_to = List.filled(nodes.size, List<Size>())
+  for id, link in links {
+    links_from[link.from].push(id)
+    links_to[link.to].push(id)
+  }
+
+  Directory { nodes, links, links_from, links_to }
+}
+
+// Nothing is a member of a user.
+fn can_link(nodes: [Node], link: Link) -> Bool {
+  link.from < nodes.size and link.to < nodes.size and nodes[link.to].kind != :user
+}
+
+pub fn Directory.find(self, kind: Kind, name: Str) -> Size? {
+  @nodes.find_where(node => node.kind == kind and node.name == name)
+}
+
+pub fn Directory.is_membership(self, link: Size) -> Bool {
+  require link < @links.size
+
+  @nodes[@links[link].to].kind == :group
+}
+
+pub fn Directory.no_links(self) -> List<Bool> { List.filled(@links.size, false) }
