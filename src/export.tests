@@ -1,0 +1,78 @@
+import ./sketch { arrow_of }
+
+fn arrows_in(source: Str) -> Text {
+  found = read(source)
+  found.links.map(link => arrow_of(found, link)).join(" ")
+}
+
+fn refusal(source: [u8]) -> Text {
+  _ = read(source) catch e { return e.message }
+  "accepted"
+}
+
+fn with_lists(users: Str = "", groups: Str = "", resources: Str = "") -> Text {
+  "\{\"users\": [{users}], \"groups\": [{groups}], \"resources\": [{resources}]}"
+}
+
+fn office() -> Text {
+  with_lists(
+    `"bob", "ann"`,
+    `{"name": "B", "users": ["bob", "ann"], "subgroups": ["A"]}, {"name": "A", "subgroups": ["B"]}`,
+    `{"name": "#pay", "granted_to": ["B", "A"]}, {"name": "#idle", "granted_to": []}`,
+  )
+}
+
+test "memberships and grants become links, in an order that doesn't depend on the export's" {
+  expect arrows_in(office()) == "B>A ann>B bob>B A>B A>#pay B>#pay"
+  expect read(office()).find(:resource, "#idle") is not none
+}
+
+test "a membership or a grant that's listed twice counts once" {
+  source = with_lists(
+    `"ann", "bob"`,
+    `{"name": "A", "users": ["ann", "bob", "ann"]}`,
+    `{"name": "#pay", "granted_to": ["A", "A"]}`,
+  )
+  expect arrows_in(source) == "ann>A bob>A A>#pay"
+}
+
+test "a user, a group and a resource may share a name" {
+  found =
+    read(with_lists(`"x"`, `{"name": "x", "users": ["x"]}`, `{"name": "x", "granted_to": ["x"]}`))
+  expect found.links == [Link { from: 0, to: 1 }, Link { from: 1, to: 2 }]
+}
+
+test "a name that's declared twice is refused" {
+  expect refusal(with_lists(`"ann", "ann"`)) == `user "ann" is declared twice`
+  expect refusal(with_lists(groups: `{"name": "A"}, {"name": "A"}`))
+    == `group "A" is declared twice`
+  twice = `{"name": "r", "granted_to": []}, {"name": "r", "granted_to": []}`
+  expect refusal(with_lists(resources: twice)) == `resource "r" is declared twice`
+}
+
+test "a name that isn't declared as the right kind is refused" {
+  expect refusal(with_lists(`"ann"`, `{"name": "A", "users": ["Ann"]}`))
+    == `group "A" lists user "Ann", which isn't declared`
+  expect refusal(with_lists(`"ann"`, `{"name": "A", "subgroups": ["ann"]}`))
+    == `group "A" lists group "ann", which isn't declared`
+  expect refusal(with_lists(`"ann"`, resources: `{"name": "r", "granted_to": ["ann"]}`))
+    == `resource "r" lists group "ann", which isn't declared`
+}
+
+test "a field that's misspelled, repeated or missing is refused" {
+  expect refusal(with_lists(groups: `{"name": "A", "subgroup": []}`)).contains("subgroup")
+  expect refusal(with_lists(groups: `{"name": "A", "users": [], "users": []}`)).contains("users")
+  expect refusal(with_lists(resources: `{"name": "r"}`)).contains("granted_to")
+  expect refusal(`{"users": [], "groups": []}`).contains("resources")
+}
+
+test "an export that's cut short anywhere is refused" {
+  whole = office()
+  for size in 0..whole.size { expect refusal(whole.bytes[..size]) != "accepted" }
+}
+
+test "a damaged byte never crashes the reader" (position: u16, byte: u8) {
+  var source = office().into_bytes()
+  source[Int(position) % source.size] = byte
+  _ = refusal(source)
+}
