@@ -36,3 +36,12 @@ pub fn arrow_of(directory: Directory, link: Link) -> Text {
 pub fn flags_of(directory: Directory, arrows: Str) -> List<Bool> {
   directory.links.map(link => arrows.words().has(arrow_of(directory, link)))
 }
+
+pub fn arrows_of(directory: Directory, flags: [Bool]) -> Text {
+  var arrows = List<Text>()
+  for id, link in directory.links {
+    if flags[id] { arrows.push(arrow_of(directory, link)) }
+  }
+
+  arrows.join(" ")
+}
