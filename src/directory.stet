@@ -29,9 +29,9 @@ pub fn Directory.new(take nodes: List<Node>, take links: List<Link>) -> Director
   Directory { nodes, links, links_from, links_to }
 }
 
-// Nothing is a member of a user.
 fn can_link(nodes: [Node], link: Link) -> Bool {
-  link.from < nodes.size and link.to < nodes.size and nodes[link.to].kind != :user
+  if link.from >= nodes.size or link.to >= nodes.size { return false }
+  (nodes[link.from].kind, nodes[link.to].kind) is (:user | :group, :group) | (:group, :resource)
 }
 
 pub fn Directory.find(self, kind: Kind, name: Str) -> Size? {

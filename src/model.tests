@@ -1,0 +1,69 @@
+// A slow and obvious version of the spec, which calls none of the program's code. It works on the
+// arrows of a sketch, where ann is to lose #pay.
+data Arrow { from: Text, to: Text }
+
+fn arrows_in(drawing: Str) -> List<Arrow> {
+  drawing.words().map(word => {
+    (from, some(to)) = word.cut('>') else panic("an arrow has a >")
+    Arrow { from, to }
+  })
+}
+
+fn is_membership(arrow: Arrow) -> Bool { not arrow.to.starts_with("#") }
+
+// One chain to each name that `user` reaches.
+fn chains_from(arrows: [Arrow], user: Str) -> Map<Text, List<Arrow>> {
+  var chains = Map<Text, List<Arrow>>()
+  chains[user] = []
+  loop {
+    arrow = arrows.first_where(each => chains.has(each.from) and not chains.has(each.to))
+      else return chains
+    chains[arrow.to] = chains[arrow.from] + [arrow]
+  }
+}
+
+fn resources_of(arrows: [Arrow], user: Str) -> List<Text> {
+  chains_from(arrows, user).keys().filter(name => name.starts_with("#")).sorted()
+}
+
+fn spares_others(before: [Arrow], after: [Arrow]) -> Bool {
+  others = Set.of(before.map(arrow => arrow.from).filter(name => name[0] is 'b'..='z'))
+  others.all(user => resources_of(before, user) == resources_of(after, user))
+}
+
+// Whether at most `budget` more removals make an acceptable plan. One of them has to be on any
+// chain that's left, and no removal gives anyone an access back.
+fn can_finish(before: [Arrow], after: [Arrow], budget: Int) -> Bool {
+  chains = chains_from(after, "ann")
+  chain = chains.get("#pay") else return spares_others(before, after)
+  budget > 0 and spares_others(before, after) and chain.any(arrow => {
+    is_membership(arrow) and can_finish(before, after.filter(each => each != arrow), budget - 1)
+  })
+}
+
+// What's wrong with the plan, if anything.
+pub fn fault_in(drawing: Str, plan: Str) -> Text? {
+  before = arrows_in(drawing)
+  removals = arrows_in(plan)
+  after = before.filter(arrow => not removals.has(arrow))
+  if not removals.all(arrow => before.has(arrow) and is_membership(arrow)) {
+    "it removes what isn't a membership"
+  } else if resources_of(after, "ann").has("#pay") {
+    "ann still has access"
+  } else if not spares_others(before, after) {
+    "someone else's access changes"
+  } else if removals.size > 0 and can_finish(before, before, removals.size - 1) {
+    "there's a shorter plan"
+  } else {
+    none
+  }
+}
+
+test "the model finds each kind of fault" {
+  drawing = "ann>A ann>B A>C B>C C>D D>E E>#pay bob>D"
+  expect fault_in(drawing, "C>D") is none
+  expect fault_in(drawing, "E>#pay") == "it removes what isn't a membership"
+  expect fault_in(drawing, "ann>A") == "ann still has access"
+  expect fault_in(drawing, "D>E") == "someone else's access changes"
+  expect fault_in(drawing, "ann>A ann>B") == "there's a shorter plan"
+}

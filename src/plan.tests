@@ -1,0 +1,84 @@
+import random
+import ./model { fault_in }
+import ./sketch { arrows_of, id_of, sketch }
+
+// The plan that takes #pay from ann.
+fn plan_for(drawing: Str) -> Text {
+  drawn = sketch(drawing)
+  request = Request { person: id_of(drawn, "ann"), resource: id_of(drawn, "#pay") }
+  arrows_of(drawn, shortest_plan(drawn, request))
+}
+
+const funnel = "ann>A ann>B A>C B>C C>D D>#pay"
+
+test "nothing is removed if there's no access" { expect plan_for("ann>A A>B B>A C>#pay") == "" }
+
+test "a tie goes to the person's own memberships, and only those that lead to the resource" {
+  expect plan_for("A>B B>#pay ann>A ann>C C>#wiki") == "ann>A"
+}
+
+test "a group is taken out of another if that's shorter and nobody else loses anything" {
+  expect plan_for(funnel) == "C>D"
+  expect plan_for("{funnel} bob>C bob>D") == "C>D"
+}
+
+test "a group stays in another if someone needs it there, even for a different resource" {
+  expect plan_for("{funnel} bob>C") == "ann>A ann>B"
+  expect plan_for("{funnel} bob>C bob>E E>#pay D>#wiki") == "ann>A ann>B"
+}
+
+test "removals that are harmless one by one aren't made together" {
+  // Ann has two ways into C and three into G, and bob needs one of C>D and G>H.
+  drawing = "{funnel} ann>E ann>F ann>I E>G F>G I>G G>H H>#pay bob>C bob>G"
+  expect plan_for(drawing) == "ann>A ann>B G>H"
+}
+
+test "a circle is cut where it's left" {
+  expect plan_for("ann>A ann>C A>B B>C C>A C>D D>A D>#pay") == "C>D"
+}
+
+type Few = Int where 0 <= it < 5
+type Stroke = ann_in(Few) | other_in(Bool, Few) | nested(Few, Few) | granted(Few, Bool)
+
+fn drawing_of(arrows: [Text]) -> Text { Set.of(arrows).keys().join(" ") }
+
+test "matches the model on any small directory" (strokes: List<Stroke>) {
+  arrows = strokes.map(stroke => match stroke {
+    :ann_in(group) => "ann>G{group}"
+    :other_in(is_bob, group) => if is_bob { "bob>G{group}" } else { "cy>G{group}" }
+    :nested(inner, outer) => "G{inner}>G{outer}"
+    :granted(group, is_pay) => if is_pay { "G{group}>#pay" } else { "G{group}>#wiki" }
+  })
+
+  drawing = drawing_of(arrows + ["ann>G0", "G4>#pay"])
+  expect fault_in(drawing, plan_for(drawing)) is none
+}
+
+// Uniformly random directories seldom have a plan that's shorter than the person's own memberships.
+// These have funnels that offer one, colleagues who depend on several funnels, and stray links.
+fn tangle(seed: Int) -> Text {
+  var rng = random.new(seed), arrows = List<Text>(), groups = List<Text>()
+  funnels = 2 + rng.below(3)
+  for i in 0..funnels {
+    for j in 0..(2 + rng.below(2)) { arrows.extend(["ann>T{i}{j}", "T{i}{j}>H{i}"]) }
+    arrows.extend(["H{i}>M{i}", "M{i}>G{i}", "G{i}>#pay"])
+    groups.extend(["T{i}0", "H{i}", "M{i}", "G{i}"])
+    if rng.chance(0.3) { arrows.push("M{i}>#wiki") }
+  }
+
+  for user in 0..(1 + rng.below(4)) {
+    for _ in 0..(2 + rng.below(2)) { arrows.push("u{user}>H{rng.below(funnels)}") }
+  }
+
+  for _ in 0..rng.below(4) {
+    arrows.push("{groups[rng.below(groups.size)]}>{groups[rng.below(groups.size)]}")
+  }
+
+  rng.shuffle(edit arrows)
+  drawing_of(arrows)
+}
+
+test "matches the model where removals conflict" {
+  drawing = tangle(each(0..300))
+  expect fault_in(drawing, plan_for(drawing)) is none
+}
