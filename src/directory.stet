@@ -46,20 +46,23 @@ pub fn Directory.is_membership(self, link: Size) -> Bool {
 
 pub fn Directory.no_links(self) -> List<Bool> { List.filled(@links.size, false) }
 
-// Such as `group "Domain Admins"`. Names come from other people, so they're escaped: one can't pass
-// for another line of a plan, or drive the terminal.
-pub fn Node.label(self) -> Text {
-  var label = "{@kind.name} \""
+// Such as `group "Domain Admins"`.
+pub fn Node.label(self) -> Text { "{@kind.name} {@quoted_name()}" }
+
+// Names come from other people, so they're escaped: one can't pass for another line of a plan, or
+// drive the terminal.
+pub fn Node.quoted_name(self) -> Text {
+  var quoted = "\""
   for char in @name.chars {
     if char.is_unsafe_to_print() {
-      label.add("\\u{Int(char).hex(4)}")
+      quoted.add("\\u{Int(char).hex(4)}")
     } else {
-      if char is '"' | '\\' { label.push('\\') }
-      label.push_char(char)
+      if char is '"' | '\\' { quoted.push('\\') }
+      quoted.push_char(char)
     }
   }
 
-  label + "\""
+  quoted + "\""
 }
 
 expect Node { kind: :group, name: "Zoë's team" }.label() == `group "Zoë's team"`

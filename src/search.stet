@@ -29,7 +29,7 @@ pub fn improve(
       :conflict(link) => {
         // Each level of recursion removes a link, so it's never deeper than `best` is long.
         choices[link] = :removed
-        improve(directory, request, choices, edit best)
+        improve(directory, request, copy choices, edit best)
         choices[link] = :kept
       }
     }
