@@ -11,6 +11,7 @@ pub type Choice =
   | open     // A cut may have it or not.
   | kept     // No cut may have it.
   | removed  // Every cut must have it.
+  | ignored  // No cut has it, and the person's chains through it are left to another search.
 
 // A move from the node of an earlier step to `node`: either along a link that has room, or against
 // one that has flow, which reroutes that flow.
@@ -43,7 +44,7 @@ fn has_room(choice: Choice, flow: Int) -> Bool {
   match choice {
     :open => flow == 0
     :kept => true
-    :removed => false
+    :removed | :ignored => false
   }
 }
 
@@ -87,10 +88,11 @@ fn send_unit(edit flow: List<Int>, steps: [Step]) {
   }
 }
 
-// The links that are removed already, and those that lead out of the flagged nodes.
+// The links that are removed already, and the open ones that lead out of the flagged nodes.
 fn border(directory: Directory, choices: [Choice], is_inside: [Bool]) -> List<Bool> {
   List.filled_by(directory.links.size, id => {
     link = directory.links[id]
-    choices[id] == :removed or (is_inside[link.from] and not is_inside[link.to])
+    leads_out = is_inside[link.from] and not is_inside[link.to]
+    choices[id] == :removed or (choices[id] == :open and leads_out)
   })
 }

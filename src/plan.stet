@@ -1,8 +1,9 @@
 // Chooses the memberships to remove.
 import ./cut { Choice, Request }
 import ./directory { Directory }
+import ./parts { plan_in_parts }
 import ./reach { walk }
-import ./search { improve }
+import ./search { improve, narrow }
 
 // Returns the fewest memberships whose removal ends the person's access to the resource, and
 // changes nobody else's access. There are none if the person has no access to begin with.
@@ -13,11 +14,19 @@ pub fn shortest_plan(directory: Directory, request: Request) -> List<Bool> {
 
   // Only a shorter plan replaces this one, so a tie leaves the nesting of groups alone.
   var best = own_memberships(directory, request)
-  choices: List<Choice> = List.filled_by(directory.links.size, link => {
+  var choices: List<Choice> = List.filled_by(directory.links.size, link => {
     if directory.is_membership(link) { :open } else { :kept }
   })
 
-  improve(directory, request, choices, edit best)
+  match take narrow(directory, request, edit choices, best.count(is_removed => is_removed)) {
+    :no_plan => {}
+    :found(plan) => return plan
+    :conflict(_) => {
+      if plan_in_parts(directory, request, choices, best) is some(plan) { return plan }
+      improve(directory, request, choices, edit best)
+    }
+  }
+
   best
 }
 

@@ -82,3 +82,29 @@ test "matches the model where removals conflict" {
   drawing = tangle(each(0..300))
   expect fault_in(drawing, plan_for(drawing)) is none
 }
+
+// Ann has two ways into each funnel, and one removal closes it.
+fn funnels(count: Int) -> Text {
+  List.filled_by(count, i => "ann>A{i} ann>B{i} A{i}>H{i} B{i}>H{i} H{i}>Z").join(" ") + " Z>#pay"
+}
+
+fn size_of_plan(drawing: Str) -> Int { plan_for(drawing).words().count() }
+
+test "unrelated conflicts don't multiply the search" {
+  // Each colleague needs one of two funnels, so a single search would try 2^40 combinations.
+  colleagues = List.filled_by(40, i => "u{i}>H{2 * i} u{i}>H{2 * i + 1}").join(" ")
+  expect size_of_plan("{funnels(80)} {colleagues}") == 40 * 3
+}
+
+test "parts are joined for as long as their plans conflict" {
+  // Three in a row need only the middle one to stay, and a triangle needs two.
+  expect size_of_plan("{funnels(4)} u>H0 u>H1 v>H1 v>H2") == 4 + 1
+  expect size_of_plan("{funnels(4)} u>H0 u>H1 v>H1 v>H2 w>H2 w>H0") == 4 + 2
+  expect size_of_plan("{funnels(4)} u>H0 u>H1 u>H2 u>H3") == 4 + 1
+}
+
+test "a tie goes to the person's own memberships after a conflict too" {
+  // Only removing both of H0>X and H0>Y would be shorter than the three ways into H0.
+  drawing = "ann>A ann>B ann>C A>H0 B>H0 C>H0 H0>X H0>Y X>#pay Y>#pay bob>H0 ann>D D>E E>#pay"
+  expect plan_for(drawing) == "ann>A ann>B ann>C ann>D"
+}

@@ -1,0 +1,111 @@
+// Plans for separate parts of a directory one at a time, so that unrelated conflicts add to the
+// search's time and don't multiply it.
+//
+// Any acceptable plan has to cut the chains within each part. So if the parts' own shortest plans
+// are acceptable together, nothing is shorter. If they harm someone together, the parts that are to
+// blame are joined, and planned again as one.
+import graph
+import ./cut { Choice, Request }
+import ./directory { Directory }
+import ./loss { Loss, find_loss }
+import ./reach { walk }
+import ./search { improve }
+
+// Returns a shortest plan, or none if the directory has to be searched as a whole. Each choice is
+// open or kept, and `own` is the person's own memberships that lead to the resource.
+pub fn plan_in_parts(
+  directory: Directory,
+  request: Request,
+  choices: [Choice],
+  own: [Bool],
+) -> List<Bool>? {
+  var part_of = split(directory, request, choices)
+  parts = parts_with(own, part_of)
+  var part_count = parts.size
+  if part_count < 2 { return none }
+
+  var plan = directory.no_links()
+  for part in parts {
+    plan_part(directory, request, choices, own, part_of, part, edit plan)
+  }
+
+  while find_loss(directory, plan, request.person) is some(loss) {
+    to_join = parts_with(cause_of(directory, plan, loss), part_of)
+    if not 2 <= to_join.size < part_count { return none }
+    part_count -= to_join.size - 1
+    joined = to_join[0]
+    for edit part in part_of {
+      if to_join.has(part) { part = joined }
+    }
+
+    plan_part(directory, request, choices, own, part_of, joined, edit plan)
+  }
+
+  // With this test, a poor split could cost time, but never give a wrong plan.
+  if walk(directory, plan, request.person, :forward).has[request.resource] { return none }
+  plan
+}
+
+// Numbers each link's part. Two groups on the person's chains are in one part if a link joins them.
+// But a group that reaches the resource by kept links alone joins nothing, since every chain has to
+// be cut before it gets there.
+fn split(directory: Directory, request: Request, choices: [Choice]) -> List<Size> {
+  is_open = choices.map(choice => choice == :open)
+  is_too_late = walk(directory, is_open, request.resource, :backward).has
+  leads_there = walk(directory, directory.no_links(), request.resource, :backward).has
+  is_off_course = directory.links.map(link => is_too_late[link.to] or not leads_there[link.to])
+  is_on_course = walk(directory, is_off_course, request.person, :forward).has
+
+  var sets = graph.UnionFind.new()
+  for link in directory.links {
+    if link.from != request.person and is_on_course[link.from] and is_on_course[link.to] {
+      _ = sets.union(link.from, link.to)
+    }
+  }
+
+  labels = sets.labels(directory.nodes.size)
+  directory.links.map(link => labels[if link.from == request.person { link.to } else { link.from }])
+}
+
+// The parts that have any of these links.
+fn parts_with(links: [Bool], part_of: [Size]) -> List<Size> {
+  var parts = Set<Size>()
+  for link, is_flagged in links {
+    if is_flagged { parts.add(part_of[link]) }
+  }
+
+  parts.keys()
+}
+
+// Replaces what `plan` does in one part with a shortest plan for the chains in that part.
+fn plan_part(
+  directory: Directory,
+  request: Request,
+  choices: [Choice],
+  own: [Bool],
+  part_of: [Size],
+  part: Size,
+  edit plan: List<Bool>,
+) {
+  within: List<Choice> = List.filled_by(choices.size, link => {
+    if choices[link] == :open and part_of[link] != part { :ignored } else { choices[link] }
+  })
+
+  var best = List.filled_by(own.size, link => own[link] and part_of[link] == part)
+  improve(directory, request, within, edit best)
+  for link in 0..plan.size {
+    if part_of[link] == part { plan[link] = best[link] }
+  }
+}
+
+// Some of the plan's links that are enough to cause the loss, with none to spare.
+fn cause_of(directory: Directory, plan: [Bool], loss: Loss) -> List<Bool> {
+  var cause = copy plan
+  for link, is_removed in plan {
+    if not is_removed { continue }
+    cause[link] = false
+    if walk(directory, cause, loss.user, :forward).has[loss.resource] { cause[link] = true }
+  }
+
+  cause
+}
