@@ -1,0 +1,145 @@
+#!/usr/bin/env python3
+"""Runs the built program on large exports, and checks each plan by carrying it out."""
+import json
+import os
+import random
+import re
+import subprocess
+import time
+
+
+class Export:
+    """A directory in which ann is to lose pay."""
+
+    def __init__(self):
+        self.groups = {}
+        self.resources = {}
+
+    def group(self, name):
+        return self.groups.setdefault(name, {"users": set(), "subgroups": set()})
+
+    def join(self, user, group):
+        self.group(group)["users"].add(user)
+
+    def nest(self, *groups):
+        for inner, outer in zip(groups, groups[1:]):
+            self.group(inner)
+            self.group(outer)["subgroups"].add(inner)
+
+    def grant(self, group, resource):
+        self.group(group)
+        self.resources.setdefault(resource, set()).add(group)
+
+    def funnel(self, name, into):
+        """Gives ann two ways into a group that's nested in `into`."""
+        for way in (name + "a", name + "b"):
+            self.join("ann", way)
+            self.nest(way, name, into)
+
+    def to_json(self):
+        return json.dumps({
+            "users": list(set().union(*(group["users"] for group in self.groups.values()))),
+            "groups": [{"name": name, **group} for name, group in self.groups.items()],
+            "resources": [{"name": r, "granted_to": to} for r, to in self.resources.items()],
+        }, default=list)
+
+    def access(self):
+        """Each user's resources as bits, with pay as the lowest."""
+        bits = dict.fromkeys(self.groups, 0)
+        for bit, resource in enumerate(sorted(self.resources, key=lambda name: name != "pay")):
+            for group in self.resources[resource]:
+                bits[group] |= 1 << bit
+        pending = list(self.groups)
+        while pending:
+            outer = pending.pop()
+            for inner in self.groups[outer]["subgroups"]:
+                if bits[outer] & ~bits[inner]:
+                    bits[inner] |= bits[outer]
+                    pending.append(inner)
+        access = {}
+        for name, group in self.groups.items():
+            for user in group["users"]:
+                access[user] = access.get(user, 0) | bits[name]
+        return access
+
+
+def check(title, export, shortest):
+    with open("export.json", "w") as file:
+        file.write(export.to_json())
+    started = time.monotonic()
+    printed = subprocess.run([os.environ["PROGRAM"], "export.json", "ann", "pay"],
+                             check=True, stdout=subprocess.PIPE, text=True, timeout=300).stdout
+    print(f"{title}: {time.monotonic() - started:.2f} s", flush=True)
+
+    removals = re.findall(r'^\d+\. Remove (user|group) "(.*)" from group "(.*)"$', printed, re.M)
+    assert len(removals) == shortest, f"{title}: {len(removals)} removals, not {shortest}"
+    before = export.access()
+    for kind, member, group in removals:
+        export.groups[group]["users" if kind == "user" else "subgroups"].remove(member)
+    after = export.access()
+    assert before.pop("ann") & 1 and not after.pop("ann", 0) & 1, f"{title}: access didn't end"
+    assert before == after, f"{title}: someone else's access changed"
+
+
+def company():
+    """100,000 users, a million memberships, and 20,000 groups with circles among them."""
+    export, rng = Export(), random.Random(1)
+    for group in range(1, 20_000):
+        export.nest(f"g{group}", f"g{group // 8}")
+    for _ in range(2_000):
+        export.nest(f"g{rng.randrange(20_000)}", f"g{rng.randrange(20_000)}")
+    for _ in range(50):
+        group = rng.randrange(20_000)
+        export.nest(f"g{group // 64}", f"g{group}")
+    for user in range(100_000):
+        for _ in range(10):
+            export.join(f"u{user}", f"g{rng.randrange(20_000)}")
+    for resource in range(5_000):
+        export.grant(f"g{rng.randrange(20_000)}", f"r{resource}")
+
+    # Ann is in 100 busy groups. Each has a colleague who's in no other, so none can be cut off.
+    export.grant("g0", "pay")
+    for group in range(10_000, 10_100):
+        export.join("ann", f"g{group}")
+        export.join(f"loner{group}", f"g{group}")
+
+    # She also has 20 funnels, in pairs of which a colleague needs one.
+    for funnel in range(20):
+        export.funnel(f"f{funnel}", "g0")
+        export.join(f"colleague{funnel // 2}", f"f{funnel}")
+    return export
+
+
+def circle(size):
+    """Every link on the way around would be a shorter plan, but bob needs each of them."""
+    export = Export()
+    export.nest(*(f"g{group}" for group in range(size)), "g0")
+    export.funnel("f", "g0")
+    export.join("bob", "f")
+    export.grant(f"g{size - 1}", "pay")
+    return export
+
+
+def many_memberships(count):
+    export = Export()
+    for group in range(count):
+        export.join("ann", f"g{group}")
+        export.grant(f"g{group}", "pay")
+    return export
+
+
+def ring_of_conflicts(size):
+    """Each colleague needs one of two neighboring funnels, so no part can be planned alone."""
+    export = Export()
+    export.grant("finance", "pay")
+    for funnel in range(size):
+        export.funnel(f"f{funnel}", "finance")
+        export.join(f"u{funnel}", f"f{funnel}")
+        export.join(f"u{funnel}", f"f{(funnel + 1) % size}")
+    return export
+
+
+check("a large company", company(), shortest=100 + 10 * 3)
+check("a circle of 5,000 groups", circle(5_000), shortest=2)
+check("5,000 memberships of her own", many_memberships(5_000), shortest=5_000)
+check("a ring of 24 conflicts", ring_of_conflicts(24), shortest=24 + 12)
