@@ -15,13 +15,40 @@ pub type Directory {
   pub readonly links_from: List<List<Size>>,
   pub readonly links_to: List<List<Size>>,
 }
+  claim every link in @links { can_link(@nodes, link) }
+
+  // `links_from` and `links_to` list exactly the links that start and end at each node.
+  claim @links_from.size == @nodes.size, @links_to.size == @nodes.size
+  claim every node, ids in @links_from {
+    every id in ids { id < @links.size and @links[id].from == node }
+  }
+  claim every node, ids in @links_to {
+    every id in ids { id < @links.size and @links[id].to == node }
+  }
+  claim every id, link in @links {
+    @links_from[link.from].has(id) and @links_to[link.to].has(id)
+  }
 
 pub fn Directory.new(take nodes: List<Node>, take links: List<Link>) -> Directory {
   require every i in 0..links.size { can_link(nodes, links[i]) }
+  claim result.nodes == nodes, result.links == links
 
   var links_from = List.filled(nodes.size, List<Size>())
   var links_to = List.filled(nodes.size, List<Size>())
   for id, link in links {
+    invariant links_from.size == nodes.size, links_to.size == nodes.size
+    invariant every node, ids in links_from {
+      every i in ids { i < id and links[i].from == node }
+    }
+
+    invariant every node, ids in links_to {
+      every i in ids { i < id and links[i].to == node }
+    }
+
+    invariant every i in 0..id {
+      links_from[links[i].from].has(i) and links_to[links[i].to].has(i)
+    }
+
     links_from[link.from].push(id)
     links_to[link.to].push(id)
   }

@@ -1,4 +1,5 @@
 // Follows chains of links.
+import ./chains { is_closed, leads, leads_to_itself, leads_on, link_leads, stays_inside }
 import ./directory { Directory }
 
 // Forward goes from a member to its groups and their resources, and backward goes the other way.
@@ -11,14 +12,44 @@ pub data Reached { nodes: List<Size>, has: List<Bool> }
 // is visited twice, so a circle of groups costs no more than a line of them.
 pub fn walk(directory: Directory, removed: [Bool], start: Size, direction: Direction) -> Reached {
   require removed.size == directory.links.size, start < directory.nodes.size
+  claim terminates
+  claim result.has.size == directory.nodes.size
+  claim every node in 0..directory.nodes.size {
+    result.has[node] == is_joined(directory, removed, start, node, direction)
+  }
+
+  claim every node in result.nodes { node < directory.nodes.size and result.has[node] }
+  claim every node in 0..directory.nodes.size {
+    if result.has[node] { result.nodes.has(node) }
+  }
 
   var nodes: List<Size> = [start], has = List.filled(directory.nodes.size, false), done = 0
   has[start] = true
+  proof leads_to_itself(directory, removed, start)
   while done < nodes.size {
+    invariant 0 <= done <= nodes.size, has.size == directory.nodes.size, has[start]
+    invariant lists_flagged(nodes, has)
+    invariant every n in nodes { is_joined(directory, removed, start, n, direction) }
+    invariant every i in 0..done { is_explored(directory, removed, has, nodes[i], direction) }
+    decreases has.count(is_reached => not is_reached) + nodes.size - done
+
     node = nodes[done]
-    for link in links_ahead(directory, node, direction) {
+    spec work_left = has.count(is_reached => not is_reached) + nodes.size
+    for at, link in links_ahead(directory, node, direction) {
+      invariant done < nodes.size, nodes[done] == node, has.size == directory.nodes.size, has[start]
+      invariant lists_flagged(nodes, has)
+      invariant every n in nodes { is_joined(directory, removed, start, n, direction) }
+      invariant every i in 0..done { is_explored(directory, removed, has, nodes[i], direction) }
+      invariant every i in 0..at {
+        id = links_ahead(directory, node, direction)[i]
+        removed[id] or has[far_end(directory, id, direction)]
+      }
+
+      invariant has.count(is_reached => not is_reached) + nodes.size == work_left
+
       next = far_end(directory, link, direction)
       if not removed[link] and not has[next] {
+        proof joins_next(directory, removed, start, link)
         has[next] = true
         nodes.push(next)
       }
@@ -27,6 +58,11 @@ pub fn walk(directory: Directory, removed: [Bool], start: Size, direction: Direc
     done += 1
   }
 
+  prove every node in 0..has.size {
+    if has[node] { is_explored(directory, removed, has, node, direction) }
+  }
+
+  proof misses_nothing(directory, removed, has, start, direction)
   Reached { nodes, has }
 }
 
@@ -41,5 +77,79 @@ fn far_end(directory: Directory, link: Size, direction: Direction) -> Size {
   match direction {
     :forward => directory.links[link].to
     :backward => directory.links[link].from
+  }
+}
+
+pub spec fn is_joined(
+  directory: Directory,
+  removed: [Bool],
+  start: Int,
+  node: Int,
+  direction: Direction,
+) -> Bool {
+  match direction {
+    :forward => leads(directory, removed, start, node)
+    :backward => leads(directory, removed, node, start)
+  }
+}
+
+spec fn lists_flagged(nodes: [Size], has: [Bool]) -> Bool {
+  (every node in nodes { node < has.size and has[node] }) and every node in 0..has.size {
+    if has[node] { nodes.has(node) }
+  }
+}
+
+// Whether all of this node's neighbors are flagged.
+spec fn is_explored(
+  directory: Directory,
+  removed: [Bool],
+  has: [Bool],
+  node: Int,
+  direction: Direction,
+) -> Bool {
+  require removed.size == directory.links.size, has.size == directory.nodes.size
+
+  every id, link in directory.links {
+    match direction {
+      :forward => link.from != node or removed[id] or has[link.to]
+      :backward => link.to != node or removed[id] or has[link.from]
+    }
+  }
+}
+
+proof fn joins_next(directory: Directory, removed: [Bool], start: Size, id: Size) {
+  require removed.size == directory.links.size, id < removed.size, not removed[id]
+  require start < directory.nodes.size
+
+  spec link = directory.links[id]
+  claim if leads(directory, removed, start, link.from) { leads(directory, removed, start, link.to) }
+  claim if leads(directory, removed, link.to, start) { leads(directory, removed, link.from, start) }
+
+  link_leads(directory, removed, id)
+  leads_on(directory, removed, start, link.from, link.to)
+  leads_on(directory, removed, link.from, link.to, start)
+}
+
+proof fn misses_nothing(
+  directory: Directory,
+  removed: [Bool],
+  has: [Bool],
+  start: Size,
+  direction: Direction,
+) {
+  require removed.size == directory.links.size, has.size == directory.nodes.size
+  require start < has.size, has[start]
+  require every node in 0..has.size {
+    if has[node] { is_explored(directory, removed, has, node, direction) }
+  }
+
+  claim every node in 0..has.size {
+    if is_joined(directory, removed, start, node, direction) { has[node] }
+  } by {
+    if direction == :forward {
+      stays_inside(directory, removed, has, start, node)
+    } else {
+      stays_inside(directory, removed, has.map(is_reached => not is_reached), node, start)
+    }
   }
 }
