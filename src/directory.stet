@@ -71,7 +71,11 @@ pub fn Directory.is_membership(self, link: Size) -> Bool {
   @nodes[@links[link].to].kind == :group
 }
 
-pub fn Directory.no_links(self) -> List<Bool> { List.filled(@links.size, false) }
+pub fn Directory.no_links(self) -> List<Bool> {
+  claim result.size == @links.size, every id in 0..result.size { not result[id] }
+
+  List.filled(@links.size, false)
+}
 
 // Such as `group "Domain Admins"`.
 pub fn Node.label(self) -> Text { "{@kind.name} {@quoted_name()}" }

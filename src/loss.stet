@@ -1,17 +1,50 @@
 // Works out who would lose what if some links were removed.
+import ./chains {
+  is_subset, leads, leads_on, leads_to_itself, leads_with_fewer_removed, link_leads, stays_inside,
+}
 import ./directory { Directory, Kind }
 import ./reach { walk }
+import ./rules { is_a, leads_now, spares_others }
+
+part proofs/loss
 
 pub data Loss { user: Size, resource: Size }
+
+pub spec fn is_loss(
+  directory: Directory,
+  removed: [Bool],
+  person: Int,
+  user: Int,
+  resource: Int,
+) -> Bool {
+  user != person
+    and is_a(directory, user, :user)
+    and is_a(directory, resource, :resource)
+    and leads_now(directory, user, resource)
+    and not leads(directory, removed, user, resource)
+}
 
 // Finds an access that someone other than `person` would lose, with all the links removed at once.
 pub fn find_loss(directory: Directory, removed: [Bool], person: Size) -> Loss? {
   require removed.size == directory.links.size
-
-  for link, is_removed in removed {
-    if is_removed and loss_at(directory, removed, person, link) is some(loss) { return loss }
+  claim terminates
+  claim (result is none) == spares_others(directory, removed, person)
+  claim if result is some(loss) {
+    is_loss(directory, removed, person, loss.user, loss.resource)
   }
 
+  for link, is_removed in removed {
+    invariant every id in 0..link {
+      if removed[id] { breaks_nothing(directory, removed, person, id) }
+    }
+
+    if is_removed and loss_at(directory, removed, person, link) is some(loss) {
+      proof loss_is_harm(directory, removed, removed, person, loss)
+      return loss
+    }
+  }
+
+  proof losses_need_a_break(directory, removed, person)
   none
 }
 
@@ -20,6 +53,11 @@ pub fn find_loss(directory: Directory, removed: [Bool], person: Size) -> Loss? {
 // of reach from its start. That usually leaves few users or few resources to try.
 pub fn loss_at(directory: Directory, removed: [Bool], person: Size, link: Size) -> Loss? {
   require removed.size == directory.links.size, link < directory.links.size
+  claim terminates
+  claim match result {
+    some(loss) => is_loss(directory, removed, person, loss.user, loss.resource)
+    none => breaks_nothing(directory, removed, person, link)
+  }
 
   start = directory.links[link].from
   end = directory.links[link].to
@@ -32,11 +70,68 @@ pub fn loss_at(directory: Directory, removed: [Bool], person: Size, link: Size) 
   beyond_start = walk(directory, removed, start, :forward).has
   resources = walk(directory, directory.no_links(), end, :forward).nodes
     .filter(node => directory.nodes[node].kind == :resource and not beyond_start[node])
+  proof {
+    prove every user in users {
+      every resource in resources { leads_now(directory, user, resource) }
+    } by {
+      crosses_link(directory, removed, link, user)
+    }
+
+    prove every user in 0..directory.nodes.size {
+      every resource in 0..directory.nodes.size {
+        if breaks_at(directory, removed, person, link, user, resource) {
+          users.has(user) and resources.has(resource)
+        }
+      }
+    } by {
+      out_of_reach(directory, removed, user, start)
+    }
+  }
+
   unjoined_pair(directory, removed, users, resources)
+}
+
+// Whether this is a loss whose chain first goes wrong at this link.
+pub spec fn breaks_at(
+  directory: Directory,
+  removed: [Bool],
+  person: Int,
+  link: Int,
+  user: Int,
+  resource: Int,
+) -> Bool {
+  require 0 <= link < directory.links.size
+
+  is_loss(directory, removed, person, user, resource)
+    and leads(directory, removed, user, directory.links[link].from)
+    and not leads(directory, removed, user, directory.links[link].to)
+    and leads_now(directory, directory.links[link].to, resource)
+}
+
+pub spec fn breaks_nothing(directory: Directory, removed: [Bool], person: Int, link: Int) -> Bool {
+  require 0 <= link < directory.links.size
+
+  every user in 0..directory.nodes.size {
+    every resource in 0..directory.nodes.size {
+      not breaks_at(directory, removed, person, link, user, resource)
+    }
+  }
 }
 
 // Finds a user and a resource with no chain between them, by walking from the smaller side.
 fn unjoined_pair(directory: Directory, removed: [Bool], users: [Size], resources: [Size]) -> Loss? {
+  require removed.size == directory.links.size
+  proved require every user in users { user < directory.nodes.size }
+  proved require every resource in resources { resource < directory.nodes.size }
+  claim match result {
+    some(loss) => users.has(loss.user)
+      and resources.has(loss.resource)
+      and not leads(directory, removed, loss.user, loss.resource)
+    none => every user in users {
+      every resource in resources { leads(directory, removed, user, resource) }
+    }
+  }
+
   if users.size <= resources.size {
     for user in users {
       reached = walk(directory, removed, user, :forward).has
@@ -59,6 +154,13 @@ fn unjoined_pair(directory: Directory, removed: [Bool], users: [Size], resources
 // The nodes of this kind that `person` reaches now, and wouldn't once the links are removed.
 pub fn lost_by(directory: Directory, removed: [Bool], person: Size, kind: Kind) -> List<Size> {
   require removed.size == directory.links.size, person < directory.nodes.size
+  claim every node in result { is_a(directory, node, kind) }
+  claim every node in 0..directory.nodes.size {
+    result.has(node)
+      == (is_a(directory, node, kind)
+        and leads_now(directory, person, node)
+        and not leads(directory, removed, person, node))
+  }
 
   before = walk(directory, directory.no_links(), person, :forward).has
   after = walk(directory, removed, person, :forward).has

@@ -1,0 +1,105 @@
+part of loss
+
+// A loss stays a loss however many more links are removed.
+pub proof fn loss_is_harm(
+  directory: Directory,
+  fewer: [Bool],
+  more: [Bool],
+  person: Int,
+  loss: Loss,
+) {
+  require more.size == directory.links.size, is_subset(fewer, more)
+  require is_loss(directory, fewer, person, loss.user, loss.resource)
+  claim not spares_others(directory, more, person)
+
+  leads_with_fewer_removed(directory, fewer, more, loss.user, loss.resource)
+}
+
+proof fn crosses_link(directory: Directory, removed: [Bool], link: Size, user: Size) {
+  require removed.size == directory.links.size, link < removed.size, user < directory.nodes.size
+
+  spec start = directory.links[link].from
+  spec end = directory.links[link].to
+
+  require leads(directory, removed, user, start)
+
+  claim every node in 0..directory.nodes.size {
+    if leads_now(directory, end, node) { leads_now(directory, user, node) }
+  } by {
+    leads_with_fewer_removed(directory, directory.no_links(), removed, user, start)
+    link_leads(directory, directory.no_links(), link)
+    leads_on(directory, directory.no_links(), user, start, end)
+    leads_on(directory, directory.no_links(), user, end, node)
+  }
+}
+
+proof fn out_of_reach(directory: Directory, removed: [Bool], user: Int, start: Size) {
+  require removed.size == directory.links.size,
+    0 <= user < directory.nodes.size,
+    start < directory.nodes.size
+  claim every node in 0..directory.nodes.size {
+    if leads(directory, removed, user, start) and leads(directory, removed, start, node) {
+      leads(directory, removed, user, node)
+    }
+  } by {
+    leads_on(directory, removed, user, start, node)
+  }
+}
+
+// If no link broke a chain of this user's, then the nodes that the user still reaches, along with
+// those that never led to the resource, would be closed even with nothing removed.
+proof fn loss_needs_a_break(
+  directory: Directory,
+  removed: [Bool],
+  person: Int,
+  user: Int,
+  resource: Int,
+) {
+  require removed.size == directory.links.size
+  require is_a(directory, user, :user), is_a(directory, resource, :resource), user != person
+  require every id in 0..removed.size {
+    if removed[id] {
+      not breaks_at(directory, removed, person, id, user, resource)
+    }
+  }
+
+  claim leads(directory, removed, user, resource) == leads_now(directory, user, resource)
+
+  leads_with_fewer_removed(directory, directory.no_links(), removed, user, resource)
+  if is_loss(directory, removed, person, user, resource) {
+    inside = range_list(0, directory.nodes.size).map(
+      node => leads(directory, removed, user, node) or not leads_now(directory, node, resource)
+    )
+    prove every id, link in directory.links { not inside[link.from] or inside[link.to] } by {
+      link_leads(directory, directory.no_links(), id)
+      leads_on(directory, directory.no_links(), link.from, link.to, resource)
+      if not removed[id] {
+        link_leads(directory, removed, id)
+        leads_on(directory, removed, user, link.from, link.to)
+      }
+    }
+
+    leads_to_itself(directory, removed, user)
+    leads_to_itself(directory, directory.no_links(), resource)
+    stays_inside(directory, directory.no_links(), inside, user, resource)
+  }
+}
+
+proof fn losses_need_a_break(directory: Directory, removed: [Bool], person: Int) {
+  require removed.size == directory.links.size
+  require every id in 0..removed.size {
+    if removed[id] { breaks_nothing(directory, removed, person, id) }
+  }
+
+  claim spares_others(directory, removed, person)
+
+  prove every user in 0..directory.nodes.size {
+    every resource in 0..directory.nodes.size {
+      if user != person and is_a(directory, user, :user) and is_a(directory, resource, :resource) {
+        leads(directory, removed, user, resource) == leads_now(directory, user, resource)
+      }
+    }
+  } by {
+    loss_needs_a_break(directory, removed, person, user, resource)
+  }
+}

@@ -1,0 +1,23 @@
+// The spec's rules, in the terms that the claims use. None of this is in the built program.
+import ./chains { leads }
+import ./directory { Directory, Kind }
+
+pub spec fn is_a(directory: Directory, node: Int, kind: Kind) -> Bool {
+  0 <= node < directory.nodes.size and directory.nodes[node].kind == kind
+}
+
+pub spec fn leads_now(directory: Directory, from: Int, to: Int) -> Bool {
+  leads(directory, directory.no_links(), from, to)
+}
+
+// Whether every other user has exactly the access that they had, with all the links removed.
+pub spec fn spares_others(directory: Directory, removed: [Bool], person: Int) -> Bool {
+  opaque
+  every user in 0..directory.nodes.size {
+    every resource in 0..directory.nodes.size {
+      if user != person and is_a(directory, user, :user) and is_a(directory, resource, :resource) {
+        leads(directory, removed, user, resource) == leads_now(directory, user, resource)
+      }
+    }
+  }
+}
