@@ -19,6 +19,8 @@ pub fn plan_in_parts(
   choices: [Choice],
   own: [Bool],
 ) -> List<Bool>? {
+  proved require choices.size == directory.links.size, request.is_in(directory)
+
   var part_of = split(directory, request, choices)
   parts = parts_with(own, part_of)
   var part_count = parts.size
@@ -87,6 +89,8 @@ fn plan_part(
   part: Size,
   edit plan: List<Bool>,
 ) {
+  proved require choices.size == directory.links.size, request.is_in(directory)
+
   within: List<Choice> = List.filled_by(choices.size, link => {
     if choices[link] == :open and part_of[link] != part { :ignored } else { choices[link] }
   })

@@ -1,6 +1,6 @@
 // Chooses the memberships to remove.
 import ./cut { Choice, Request }
-import ./directory { Directory }
+import ./directory { Directory, size_of }
 import ./parts { plan_in_parts }
 import ./reach { walk }
 import ./search { improve, narrow }
@@ -18,7 +18,7 @@ pub fn shortest_plan(directory: Directory, request: Request) -> List<Bool> {
     if directory.is_membership(link) { :open } else { :kept }
   })
 
-  match take narrow(directory, request, edit choices, best.count(is_removed => is_removed)) {
+  match take narrow(directory, request, edit choices, size_of(best)) {
     :no_plan => {}
     :found(plan) => return plan
     :conflict(_) => {

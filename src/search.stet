@@ -3,7 +3,7 @@
 // The smallest cut is a lower bound, and is the answer if it harms nobody. Otherwise one of its
 // links is to blame, and the search tries both removing that link and keeping it.
 import ./cut { Choice, Request, smallest_cut }
-import ./directory { Directory }
+import ./directory { Directory, size_of }
 import ./loss { Loss, find_loss, loss_at }
 import ./reach { walk }
 
@@ -19,8 +19,10 @@ pub fn improve(
   take choices: List<Choice>,
   edit best: List<Bool>,
 ) {
+  proved require choices.size == directory.links.size, request.is_in(directory)
+
   loop {
-    match take narrow(directory, request, edit choices, best.count(is_removed => is_removed)) {
+    match take narrow(directory, request, edit choices, size_of(best)) {
       :no_plan => return
       :found(plan) => {
         best = plan
@@ -43,6 +45,9 @@ pub fn narrow(
   edit choices: List<Choice>,
   limit: Size,
 ) -> Outcome {
+  proved require choices.size == directory.links.size, request.is_in(directory)
+  claim choices.size == (old choices).size
+
   loop {
     cut = smallest_cut(directory, request, choices, limit) else return :no_plan
     loss = find_loss(directory, cut, request.person) else return :found(cut)
