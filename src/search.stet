@@ -2,15 +2,61 @@
 //
 // The smallest cut is a lower bound, and is the answer if it harms nobody. Otherwise one of its
 // links is to blame, and the search tries both removing that link and keeping it.
-import ./cut { Choice, Request, smallest_cut }
+import ./chains { is_subset, leads }
+import ./cut { Choice, Request, is_cut, respects, smallest_cut, with_ignored }
 import ./directory { Directory, size_of }
-import ./loss { Loss, find_loss, loss_at }
+import ./loss { Loss, find_loss, is_loss, loss_at, loss_is_harm }
 import ./reach { walk }
+import ./rules { spares_others }
+
+part proofs/search
 
 pub type Outcome =
   | no_plan            // No plan under the limit respects the choices.
   | found(List<Bool>)  // This is a shortest plan that respects them.
   | conflict(Size)     // This open link does harm, but only together with others.
+
+pub spec fn open_count(choices: [Choice]) -> Int { choices.count(choice => choice == :open) }
+
+// A cut that respects the choices and harms nobody.
+pub spec fn is_plan(
+  directory: Directory,
+  request: Request,
+  choices: [Choice],
+  plan: [Bool],
+) -> Bool {
+  is_cut(directory, request, choices, plan) and spares_others(directory, plan, request.person)
+}
+
+// Whether every such plan has at least `size` links.
+pub spec fn needs(directory: Directory, request: Request, choices: [Choice], size: Int) -> Bool {
+  every rival: List<Bool> {
+    if is_plan(directory, request, choices, rival) { size_of(rival) >= size }
+  }
+}
+
+// Whether `after` only differs by deciding about some links that were open.
+pub spec fn decides(before: [Choice], after: [Choice]) -> Bool {
+  after.size == before.size and every id, choice in before {
+    after[id] == choice or (choice == :open and after[id] != :ignored)
+  }
+}
+
+// Whether `after` only differs by keeping some open links that no plan removes.
+pub spec fn keeps_needed(
+  directory: Directory,
+  request: Request,
+  before: [Choice],
+  after: [Choice],
+) -> Bool {
+  after.size == before.size
+    and (every id, choice in before {
+      after[id] == choice or (choice == :open and after[id] == :kept)
+    })
+    and every rival: List<Bool> {
+      if is_plan(directory, request, before, rival) { respects(after, rival) }
+    }
+}
 
 // Replaces `best` with a shortest plan that respects the choices, if that's shorter.
 pub fn improve(
@@ -20,9 +66,31 @@ pub fn improve(
   edit best: List<Bool>,
 ) {
   proved require choices.size == directory.links.size, request.is_in(directory)
+  decreases open_count(choices)
+  claim terminates
+  claim best == old best or is_plan(directory, request, choices, best)
+  claim size_of(best) <= size_of(old best), needs(directory, request, choices, size_of(best))
 
   loop {
-    match take narrow(directory, request, edit choices, size_of(best)) {
+    invariant decides(old choices, choices), open_count(choices) <= open_count(old choices)
+    invariant best == old best or is_plan(directory, request, old choices, best)
+    invariant size_of(best) <= size_of(old best)
+    invariant every rival: List<Bool> {
+      if is_plan(directory, request, old choices, rival) {
+        respects(choices, rival) or size_of(rival) >= size_of(best)
+      }
+    }
+
+    decreases open_count(choices)
+
+    spec before = choices
+    outcome = narrow(directory, request, edit choices, size_of(best))
+    proof {
+      same_plans(directory, request, old choices, before)
+      same_plans(directory, request, old choices, choices)
+    }
+
+    match take outcome {
       :no_plan => return
       :found(plan) => {
         best = plan
@@ -31,6 +99,7 @@ pub fn improve(
       :conflict(link) => {
         // Each level of recursion removes a link, so it's never deeper than `best` is long.
         choices[link] = :removed
+        proof same_plans(directory, request, old choices, choices)
         improve(directory, request, copy choices, edit best)
         choices[link] = :kept
       }
@@ -46,13 +115,27 @@ pub fn narrow(
   limit: Size,
 ) -> Outcome {
   proved require choices.size == directory.links.size, request.is_in(directory)
-  claim choices.size == (old choices).size
+  claim terminates
+  claim keeps_needed(directory, request, old choices, choices),
+    open_count(choices) <= open_count(old choices)
+  claim match result {
+    :no_plan => needs(directory, request, choices, limit)
+    :found(plan) => is_plan(directory, request, choices, plan)
+      and size_of(plan) < limit
+      and needs(directory, request, choices, size_of(plan))
+    :conflict(link) => link < choices.size and choices[link] == :open
+  }
 
   loop {
+    invariant keeps_needed(directory, request, old choices, choices),
+      open_count(choices) <= open_count(old choices)
+    decreases open_count(choices)
+
+    proof same_plans(directory, request, old choices, choices)
     cut = smallest_cut(directory, request, choices, limit) else return :no_plan
     loss = find_loss(directory, cut, request.person) else return :found(cut)
-    if not keep_needed_links(directory, request.person, cut, edit choices) {
-      link = link_to_blame(directory, choices, cut, loss) else return :no_plan
+    if not keep_needed_links(directory, request, cut, edit choices) {
+      link = link_to_blame(directory, request, choices, cut, loss) else return :no_plan
       return :conflict(link)
     }
   }
@@ -62,15 +145,31 @@ pub fn narrow(
 // access. Returns whether there was any.
 fn keep_needed_links(
   directory: Directory,
-  person: Size,
+  request: Request,
   cut: [Bool],
   edit choices: List<Choice>,
 ) -> Bool {
+  proved require choices.size == directory.links.size, cut.size == choices.size
+  claim terminates
+  claim keeps_needed(directory, request, old choices, choices)
+  claim if result { open_count(choices) < open_count(old choices) } else { choices == old choices }
+
   var removed = choices.map(choice => choice == :removed), has_kept = false
-  for link, is_cut in cut {
-    if not is_cut or choices[link] != :open { continue }
+  for link, is_in_cut in cut {
+    invariant keeps_needed(directory, request, old choices, choices)
+    invariant if has_kept {
+      open_count(choices) < open_count(old choices)
+    } else {
+      choices == old choices
+    }
+
+    invariant removed.size == choices.size,
+      every id, choice in choices { removed[id] == (choice == :removed) }
+
+    if not is_in_cut or choices[link] != :open { continue }
     removed[link] = true
-    if loss_at(directory, removed, person, link) is not none {
+    if loss_at(directory, removed, request.person, link) is some(_loss) {
+      proof no_plan_includes(directory, request, old choices, removed, _loss)
       choices[link] = :kept
       has_kept = true
     }
@@ -83,13 +182,34 @@ fn keep_needed_links(
 
 // Puts the cut's open links back one by one, and returns the one that undoes the loss. If none
 // does, the links that are removed already are enough to cause it.
-fn link_to_blame(directory: Directory, choices: [Choice], cut: [Bool], loss: Loss) -> Size? {
+fn link_to_blame(
+  directory: Directory,
+  _request: Request,
+  choices: [Choice],
+  cut: [Bool],
+  loss: Loss,
+) -> Size? {
+  proved require choices.size == directory.links.size, respects(choices, cut)
+  proved require is_loss(directory, cut, _request.person, loss.user, loss.resource)
+  claim terminates
+  claim match result {
+    some(link) => link < choices.size and choices[link] == :open
+    none => every rival: List<Bool> { not is_plan(directory, _request, choices, rival) }
+  }
+
   var removed = copy cut
-  for link, is_cut in cut {
-    if not is_cut or choices[link] != :open { continue }
+  for link, is_in_cut in cut {
+    invariant removed.size == cut.size,
+      is_loss(directory, removed, _request.person, loss.user, loss.resource)
+    invariant every id, choice in choices {
+      removed[id] == if id < link { choice == :removed } else { cut[id] }
+    }
+
+    if not is_in_cut or choices[link] != :open { continue }
     removed[link] = false
     if walk(directory, removed, loss.user, :forward).has[loss.resource] { return link }
   }
 
+  proof no_plan_includes(directory, _request, choices, removed, loss)
   none
 }
