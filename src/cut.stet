@@ -3,8 +3,8 @@
 // This is the maximum-flow method. It sends units of flow from the person to the resource until no
 // more fit. A link that may be removed carries one unit, so a cut needs a link for each of them.
 import ./chains { beyond, beyond_is_closed, leads, stays_inside }
-import ./directory { Directory, size_of }
-import ./rules { is_a }
+import ./directory { Directory }
+import ./rules { is_a, size_of }
 
 part proofs/cut
 

@@ -78,7 +78,7 @@ pub fn Directory.no_links(self) -> List<Bool> {
 }
 
 // How many links a set has.
-pub fn size_of(links: [Bool]) -> Size { links.count(is_flagged => is_flagged) }
+pub fn count_links(links: [Bool]) -> Size { links.count(is_flagged => is_flagged) }
 
 // Such as `group "Domain Admins"`.
 pub fn Node.label(self) -> Text { "{@kind.name} {@quoted_name()}" }

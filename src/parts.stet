@@ -5,14 +5,18 @@
 // are acceptable together, nothing is shorter. If they harm someone together, the parts that are to
 // blame are joined, and planned again as one.
 import graph
-import ./cut { Choice, Request }
+import ./chains { is_subset, leads_with_fewer_removed }
+import ./cut { Choice, Request, respects, with_ignored }
 import ./directory { Directory }
-import ./loss { Loss, find_loss }
+import ./loss { Loss, find_loss, fewer_removals_spare_others }
 import ./reach { walk }
-import ./search { improve }
+import ./rules { size_of }
+import ./search { improve, is_plan, needs }
 
-// Returns a shortest plan, or none if the directory has to be searched as a whole. Each choice is
-// open or kept, and `own` is the person's own memberships that lead to the resource.
+part proofs/parts
+
+// Returns a shortest plan, or none if the directory has to be searched as a whole. `own` is the
+// person's own memberships that lead to the resource.
 pub fn plan_in_parts(
   directory: Directory,
   request: Request,
@@ -20,6 +24,11 @@ pub fn plan_in_parts(
   own: [Bool],
 ) -> List<Bool>? {
   proved require choices.size == directory.links.size, request.is_in(directory)
+  proved require every choice in choices { choice is :open | :kept }, respects(choices, own)
+  claim terminates
+  claim if result is some(plan) {
+    is_plan(directory, request, choices, plan) and needs(directory, request, choices, size_of(plan))
+  }
 
   var part_of = split(directory, request, choices)
   parts = parts_with(own, part_of)
@@ -27,24 +36,38 @@ pub fn plan_in_parts(
   if part_count < 2 { return none }
 
   var plan = directory.no_links()
+  proof no_links_are_least(directory, request, choices, part_of, plan)
   for part in parts {
+    invariant respects(choices, plan), part_of.size == choices.size
+    invariant every each_part: Size {
+      is_least_in(directory, request, choices, part_of, each_part, plan)
+    }
+
     plan_part(directory, request, choices, own, part_of, part, edit plan)
   }
 
   while find_loss(directory, plan, request.person) is some(loss) {
+    invariant respects(choices, plan), part_of.size == choices.size
+    invariant every each_part: Size {
+      is_least_in(directory, request, choices, part_of, each_part, plan)
+    }
+
+    invariant part_count >= 0
+    decreases part_count
+
     to_join = parts_with(cause_of(directory, plan, loss), part_of)
     if not 2 <= to_join.size < part_count { return none }
     part_count -= to_join.size - 1
     joined = to_join[0]
-    for edit part in part_of {
-      if to_join.has(part) { part = joined }
-    }
-
+    spec before = part_of
+    part_of = part_of.map(part => if to_join.has(part) { joined } else { part })
+    proof joining_leaves_others(directory, request, choices, before, part_of, to_join, plan)
     plan_part(directory, request, choices, own, part_of, joined, edit plan)
   }
 
   // With this test, a poor split could cost time, but never give a wrong plan.
   if walk(directory, plan, request.person, :forward).has[request.resource] { return none }
+  proof least_in_each_part(directory, request, choices, part_of, plan)
   plan
 }
 
@@ -52,6 +75,9 @@ pub fn plan_in_parts(
 // But a group that reaches the resource by kept links alone joins nothing, since every chain has to
 // be cut before it gets there.
 fn split(directory: Directory, request: Request, choices: [Choice]) -> List<Size> {
+  proved require choices.size == directory.links.size
+  claim result.size == choices.size
+
   is_open = choices.map(choice => choice == :open)
   is_too_late = walk(directory, is_open, request.resource, :backward).has
   leads_there = walk(directory, directory.no_links(), request.resource, :backward).has
@@ -90,15 +116,32 @@ fn plan_part(
   edit plan: List<Bool>,
 ) {
   proved require choices.size == directory.links.size, request.is_in(directory)
+  proved require every choice in choices { choice is :open | :kept }
+  proved require respects(choices, own), respects(choices, plan), part_of.size == choices.size
+  proved require every other: Size {
+    other == part or is_least_in(directory, request, choices, part_of, other, plan)
+  }
+
+  claim terminates
+  claim respects(choices, plan)
+  claim every each_part: Size {
+    is_least_in(directory, request, choices, part_of, each_part, plan)
+  }
 
   within: List<Choice> = List.filled_by(choices.size, link => {
     if choices[link] == :open and part_of[link] != part { :ignored } else { choices[link] }
   })
 
   var best = List.filled_by(own.size, link => own[link] and part_of[link] == part)
+  proof part_bounds_plans(directory, request, choices, within, part_of, part)
   improve(directory, request, within, edit best)
-  for link in 0..plan.size {
-    if part_of[link] == part { plan[link] = best[link] }
+  plan =
+    List.filled_by(plan.size, link => if part_of[link] == part { best[link] } else { plan[link] })
+  proof {
+    subset_is_smaller(share(plan, part_of, part), best)
+    prove every other: Size {
+      other == part or share(plan, part_of, other) == share(old plan, part_of, other)
+    }
   }
 }
 

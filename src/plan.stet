@@ -1,9 +1,16 @@
 // Chooses the memberships to remove.
-import ./cut { Choice, Request }
-import ./directory { Directory, size_of }
+import ./chains {
+  beyond, beyond_is_closed, is_closed, leads, leads_on, leads_to_itself, leads_with_fewer_removed,
+  link_leads, stays_inside,
+}
+import ./cut { Choice, Request, respects, with_ignored }
+import ./directory { Directory, count_links }
 import ./parts { plan_in_parts }
 import ./reach { walk }
-import ./search { improve, narrow }
+import ./rules { is_a, is_acceptable, leads_now, size_of, spares_others }
+import ./search { improve, is_plan, narrow, same_plans }
+
+part proofs/plan
 
 // Returns the fewest memberships whose removal ends the person's access to the resource, and
 // changes nobody else's access. There are none if the person has no access to begin with.
@@ -11,6 +18,13 @@ pub fn shortest_plan(directory: Directory, request: Request) -> List<Bool> {
   require request.person < directory.nodes.size, directory.nodes[request.person].kind == :user
   require request.resource < directory.nodes.size
   require directory.nodes[request.resource].kind == :resource
+  claim terminates
+  claim is_acceptable(directory, request.person, request.resource, result)
+  claim every rival: List<Bool> {
+    if is_acceptable(directory, request.person, request.resource, rival) {
+      size_of(result) <= size_of(rival)
+    }
+  }
 
   // Only a shorter plan replaces this one, so a tie leaves the nesting of groups alone.
   var best = own_memberships(directory, request)
@@ -18,7 +32,11 @@ pub fn shortest_plan(directory: Directory, request: Request) -> List<Bool> {
     if directory.is_membership(link) { :open } else { :kept }
   })
 
-  match take narrow(directory, request, edit choices, size_of(best)) {
+  spec at_first = choices
+  proof plans_are_acceptable(directory, request, choices)
+  outcome = narrow(directory, request, edit choices, count_links(best))
+  proof same_plans(directory, request, at_first, choices)
+  match take outcome {
     :no_plan => {}
     :found(plan) => return plan
     :conflict(_) => {
@@ -32,6 +50,15 @@ pub fn shortest_plan(directory: Directory, request: Request) -> List<Bool> {
 
 // The person's own memberships that lead to the resource. Removing them is always acceptable.
 fn own_memberships(directory: Directory, request: Request) -> List<Bool> {
+  proved require request.is_in(directory)
+  claim is_acceptable(directory, request.person, request.resource, result)
+
   leads_there = walk(directory, directory.no_links(), request.resource, :backward).has
-  directory.links.map(link => link.from == request.person and leads_there[link.to])
+  own = directory.links.map(link => link.from == request.person and leads_there[link.to])
+  proof {
+    own_memberships_end_access(directory, request, own)
+    own_memberships_spare_others(directory, request, own)
+  }
+
+  own
 }

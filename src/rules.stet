@@ -10,6 +10,8 @@ pub spec fn leads_now(directory: Directory, from: Int, to: Int) -> Bool {
   leads(directory, directory.no_links(), from, to)
 }
 
+pub spec fn size_of(links: [Bool]) -> Int { links.count(is_flagged => is_flagged) }
+
 // Whether every other user has exactly the access that they had, with all the links removed.
 pub spec fn spares_others(directory: Directory, removed: [Bool], person: Int) -> Bool {
   opaque
@@ -20,4 +22,14 @@ pub spec fn spares_others(directory: Directory, removed: [Bool], person: Int) ->
       }
     }
   }
+}
+
+// Whether these removals are all memberships, end the person's access and spare everyone else.
+pub spec fn is_acceptable(directory: Directory, person: Int, resource: Int, plan: [Bool]) -> Bool {
+  plan.size == directory.links.size
+    and (every id, link in directory.links {
+      if plan[id] { is_a(directory, link.to, :group) }
+    })
+    and not leads(directory, plan, person, resource)
+    and spares_others(directory, plan, person)
 }

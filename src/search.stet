@@ -4,10 +4,10 @@
 // links is to blame, and the search tries both removing that link and keeping it.
 import ./chains { is_subset, leads }
 import ./cut { Choice, Request, is_cut, respects, smallest_cut, with_ignored }
-import ./directory { Directory, size_of }
+import ./directory { Directory, count_links }
 import ./loss { Loss, find_loss, is_loss, loss_at, loss_is_harm }
 import ./reach { walk }
-import ./rules { spares_others }
+import ./rules { size_of, spares_others }
 
 part proofs/search
 
@@ -84,7 +84,7 @@ pub fn improve(
     decreases open_count(choices)
 
     spec before = choices
-    outcome = narrow(directory, request, edit choices, size_of(best))
+    outcome = narrow(directory, request, edit choices, count_links(best))
     proof {
       same_plans(directory, request, old choices, before)
       same_plans(directory, request, old choices, choices)

@@ -103,3 +103,26 @@ proof fn losses_need_a_break(directory: Directory, removed: [Bool], person: Int)
     loss_needs_a_break(directory, removed, person, user, resource)
   }
 }
+
+pub proof fn fewer_removals_spare_others(
+  directory: Directory,
+  fewer: [Bool],
+  more: [Bool],
+  person: Int,
+) {
+  require more.size == directory.links.size,
+    is_subset(fewer, more),
+    spares_others(directory, more, person)
+  claim spares_others(directory, fewer, person)
+
+  prove every user in 0..directory.nodes.size {
+    every resource in 0..directory.nodes.size {
+      if user != person and is_a(directory, user, :user) and is_a(directory, resource, :resource) {
+        leads(directory, fewer, user, resource) == leads_now(directory, user, resource)
+      }
+    }
+  } by {
+    leads_with_fewer_removed(directory, fewer, more, user, resource)
+    leads_with_fewer_removed(directory, directory.no_links(), fewer, user, resource)
+  }
+}
