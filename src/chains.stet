@@ -51,8 +51,6 @@ proof fn chain_leads(directory: Directory, removed: [Bool], chain: Chain, from: 
 
 pub proof fn leads_to_itself(directory: Directory, removed: [Bool], node: Int) {
   claim leads(directory, removed, node, node)
-
-  chain_leads(directory, removed, Chain { links: [] }, node, node)
 }
 
 proof fn leads_one_further(directory: Directory, removed: [Bool], from: Int, id: Int) {
@@ -77,7 +75,6 @@ pub proof fn link_leads(directory: Directory, removed: [Bool], id: Int) {
   require removed.size == directory.links.size, 0 <= id < removed.size, not removed[id]
   claim leads(directory, removed, directory.links[id].from, directory.links[id].to)
 
-  leads_to_itself(directory, removed, directory.links[id].from)
   leads_one_further(directory, removed, directory.links[id].from, id)
 }
 
@@ -128,7 +125,6 @@ pub proof fn beyond_is_closed(directory: Directory, removed: [Bool], from: Int) 
   claim is_closed(directory, removed, beyond(directory, removed, from))
   claim beyond(directory, removed, from)[from]
 
-  leads_to_itself(directory, removed, from)
   prove every id, link in directory.links {
     removed[id]
       or not leads(directory, removed, from, link.from)

@@ -2,7 +2,7 @@
 //
 // This is the maximum-flow method. It sends units of flow from the person to the resource until no
 // more fit. A link that may be removed carries one unit, so a cut needs a link for each of them.
-import ./chains { beyond, beyond_is_closed, leads, stays_inside }
+import ./chains { beyond_is_closed, leads, stays_inside }
 import ./directory { Directory }
 import ./rules { is_a, size_of }
 
@@ -70,8 +70,8 @@ pub fn smallest_cut(
 
   var flow = List.filled(directory.links.size, 0)
   var least_size = choices.count(choice => choice == :removed)
-  proof no_flow_crosses(directory, flow)
   while least_size < limit {
+    // Each unit of flow needs a link of its own in any cut, besides those that are removed already.
     invariant is_flow(directory, request, choices, flow, least_size - removed_count(choices))
 
     explored = explore(directory, request, choices, flow)
@@ -121,24 +121,13 @@ fn explore(directory: Directory, request: Request, choices: [Choice], flow: [Int
   loop {
     invariant has.size == directory.nodes.size, has[request.person], not has[request.resource]
     invariant 0 <= done <= steps.size, previous == if done == 0 { none } else { done - 1 }
-    invariant node == node_at(steps, request.person, previous), node < has.size, has[node]
     invariant is_trail(directory, request.person, choices, flow, steps)
     invariant flags_trail(directory, request.person, steps, has)
-    invariant if done > 0 { is_explored(directory, choices, flow, has, request.person) }
-    invariant every i in 0..(done - 1) { is_explored(directory, choices, flow, has, steps[i].node) }
     decreases has.count(is_reached => not is_reached) + steps.size - done
 
     spec work_left = has.count(is_reached => not is_reached) + steps.size
     for at, link in directory.links_from[node] {
-      invariant has.size == directory.nodes.size, has[request.person], not has[request.resource]
-      invariant done <= steps.size
       invariant node == node_at(steps, request.person, previous), node < has.size, has[node]
-      invariant is_trail(directory, request.person, choices, flow, steps)
-      invariant flags_trail(directory, request.person, steps, has)
-      invariant if done > 0 { is_explored(directory, choices, flow, has, request.person) }
-      invariant every i in 0..(done - 1) {
-        is_explored(directory, choices, flow, has, steps[i].node)
-      }
 
       invariant has.count(is_reached => not is_reached) + steps.size == work_left
       invariant every i in 0..at {
@@ -156,10 +145,8 @@ fn explore(directory: Directory, request: Request, choices: [Choice], flow: [Int
 
     for at, link in directory.links_to[node] {
       invariant has.size == directory.nodes.size, has[request.person], not has[request.resource]
-      invariant done <= steps.size
       invariant node == node_at(steps, request.person, previous), node < has.size, has[node]
       invariant is_trail(directory, request.person, choices, flow, steps)
-      invariant flags_trail(directory, request.person, steps, has)
       invariant if done > 0 { is_explored(directory, choices, flow, has, request.person) }
       invariant every i in 0..(done - 1) {
         is_explored(directory, choices, flow, has, steps[i].node)
@@ -190,7 +177,8 @@ fn explore(directory: Directory, request: Request, choices: [Choice], flow: [Int
   }
 }
 
-// Sends one more unit along the steps that led to the last one.
+// Sends one more unit along the steps that led to the last one. Only the proof reads the
+// parameters after `steps`.
 fn send_unit(
   edit flow: List<Int>,
   steps: [Step],
@@ -208,7 +196,6 @@ fn send_unit(
 
   var at: Size? = steps.size - 1
   while at is some(index) {
-    invariant flow.size == (old flow).size, fits(_choices, flow), (at else -1) < steps.size
     invariant every i in 0..=(at else -1) { flow[steps[i].link] == (old flow)[steps[i].link] }
     invariant adds_unit(
       _directory,

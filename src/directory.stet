@@ -36,19 +36,6 @@ pub fn Directory.new(take nodes: List<Node>, take links: List<Link>) -> Director
   var links_from = List.filled(nodes.size, List<Size>())
   var links_to = List.filled(nodes.size, List<Size>())
   for id, link in links {
-    invariant links_from.size == nodes.size, links_to.size == nodes.size
-    invariant every node, ids in links_from {
-      every i in ids { i < id and links[i].from == node }
-    }
-
-    invariant every node, ids in links_to {
-      every i in ids { i < id and links[i].to == node }
-    }
-
-    invariant every i in 0..id {
-      links_from[links[i].from].has(i) and links_to[links[i].to].has(i)
-    }
-
     links_from[link.from].push(id)
     links_to[link.to].push(id)
   }

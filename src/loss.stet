@@ -34,14 +34,7 @@ pub fn find_loss(directory: Directory, removed: [Bool], person: Size) -> Loss? {
   }
 
   for link, is_removed in removed {
-    invariant every id in 0..link {
-      if removed[id] { breaks_nothing(directory, removed, person, id) }
-    }
-
-    if is_removed and loss_at(directory, removed, person, link) is some(loss) {
-      proof loss_is_harm(directory, removed, removed, person, loss)
-      return loss
-    }
+    if is_removed and loss_at(directory, removed, person, link) is some(loss) { return loss }
   }
 
   proof losses_need_a_break(directory, removed, person)
@@ -75,16 +68,6 @@ pub fn loss_at(directory: Directory, removed: [Bool], person: Size, link: Size) 
       every resource in resources { leads_now(directory, user, resource) }
     } by {
       crosses_link(directory, removed, link, user)
-    }
-
-    prove every user in 0..directory.nodes.size {
-      every resource in 0..directory.nodes.size {
-        if breaks_at(directory, removed, person, link, user, resource) {
-          users.has(user) and resources.has(resource)
-        }
-      }
-    } by {
-      out_of_reach(directory, removed, user, start)
     }
   }
 

@@ -38,7 +38,6 @@ pub fn plan_in_parts(
   var plan = directory.no_links()
   proof no_links_are_least(directory, request, choices, part_of, plan)
   for part in parts {
-    invariant respects(choices, plan), part_of.size == choices.size
     invariant every each_part: Size {
       is_least_in(directory, request, choices, part_of, each_part, plan)
     }
@@ -48,11 +47,12 @@ pub fn plan_in_parts(
 
   while find_loss(directory, plan, request.person) is some(loss) {
     invariant respects(choices, plan), part_of.size == choices.size
+
+    // Within each part, no acceptable plan removes fewer links than this one does.
     invariant every each_part: Size {
       is_least_in(directory, request, choices, part_of, each_part, plan)
     }
 
-    invariant part_count >= 0
     decreases part_count
 
     to_join = parts_with(cause_of(directory, plan, loss), part_of)
@@ -137,12 +137,7 @@ fn plan_part(
   improve(directory, request, within, edit best)
   plan =
     List.filled_by(plan.size, link => if part_of[link] == part { best[link] } else { plan[link] })
-  proof {
-    subset_is_smaller(share(plan, part_of, part), best)
-    prove every other: Size {
-      other == part or share(plan, part_of, other) == share(old plan, part_of, other)
-    }
-  }
+  proof { subset_is_smaller(share(plan, part_of, part), best) }
 }
 
 // Some of the plan's links that are enough to cause the loss, with none to spare.

@@ -1,9 +1,8 @@
 // Chooses the memberships to remove.
 import ./chains {
-  beyond, beyond_is_closed, is_closed, leads, leads_on, leads_to_itself, leads_with_fewer_removed,
-  link_leads, stays_inside,
+  beyond, beyond_is_closed, leads, leads_on, leads_with_fewer_removed, link_leads, stays_inside,
 }
-import ./cut { Choice, Request, respects, with_ignored }
+import ./cut { Choice, Request }
 import ./directory { Directory, count_links }
 import ./parts { plan_in_parts }
 import ./reach { walk }

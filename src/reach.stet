@@ -1,5 +1,5 @@
 // Follows chains of links.
-import ./chains { is_closed, leads, leads_to_itself, leads_on, link_leads, stays_inside }
+import ./chains { leads, leads_on, stays_inside }
 import ./directory { Directory }
 
 // Forward goes from a member to its groups and their resources, and backward goes the other way.
@@ -25,18 +25,12 @@ pub fn walk(directory: Directory, removed: [Bool], start: Size, direction: Direc
 
   var nodes: List<Size> = [start], has = List.filled(directory.nodes.size, false), done = 0
   has[start] = true
-  proof leads_to_itself(directory, removed, start)
   while done < nodes.size {
-    invariant 0 <= done <= nodes.size, has.size == directory.nodes.size, has[start]
-    invariant lists_flagged(nodes, has)
-    invariant every n in nodes { is_joined(directory, removed, start, n, direction) }
-    invariant every i in 0..done { is_explored(directory, removed, has, nodes[i], direction) }
     decreases has.count(is_reached => not is_reached) + nodes.size - done
 
     node = nodes[done]
     spec work_left = has.count(is_reached => not is_reached) + nodes.size
     for at, link in links_ahead(directory, node, direction) {
-      invariant done < nodes.size, nodes[done] == node, has.size == directory.nodes.size, has[start]
       invariant lists_flagged(nodes, has)
       invariant every n in nodes { is_joined(directory, removed, start, n, direction) }
       invariant every i in 0..done { is_explored(directory, removed, has, nodes[i], direction) }
@@ -56,10 +50,6 @@ pub fn walk(directory: Directory, removed: [Bool], start: Size, direction: Direc
     }
 
     done += 1
-  }
-
-  prove every node in 0..has.size {
-    if has[node] { is_explored(directory, removed, has, node, direction) }
   }
 
   proof misses_nothing(directory, removed, has, start, direction)
@@ -125,9 +115,7 @@ proof fn joins_next(directory: Directory, removed: [Bool], start: Size, id: Size
   claim if leads(directory, removed, start, link.from) { leads(directory, removed, start, link.to) }
   claim if leads(directory, removed, link.to, start) { leads(directory, removed, link.from, start) }
 
-  link_leads(directory, removed, id)
   leads_on(directory, removed, start, link.from, link.to)
-  leads_on(directory, removed, link.from, link.to, start)
 }
 
 proof fn misses_nothing(

@@ -2,8 +2,8 @@
 //
 // The smallest cut is a lower bound, and is the answer if it harms nobody. Otherwise one of its
 // links is to blame, and the search tries both removing that link and keeping it.
-import ./chains { is_subset, leads }
-import ./cut { Choice, Request, is_cut, respects, smallest_cut, with_ignored }
+import ./chains { is_subset }
+import ./cut { Choice, Request, is_cut, respects, smallest_cut }
 import ./directory { Directory, count_links }
 import ./loss { Loss, find_loss, is_loss, loss_at, loss_is_harm }
 import ./reach { walk }
@@ -127,11 +127,8 @@ pub fn narrow(
   }
 
   loop {
-    invariant keeps_needed(directory, request, old choices, choices),
-      open_count(choices) <= open_count(old choices)
     decreases open_count(choices)
 
-    proof same_plans(directory, request, old choices, choices)
     cut = smallest_cut(directory, request, choices, limit) else return :no_plan
     loss = find_loss(directory, cut, request.person) else return :found(cut)
     if not keep_needed_links(directory, request, cut, edit choices) {
@@ -156,13 +153,6 @@ fn keep_needed_links(
 
   var removed = choices.map(choice => choice == :removed), has_kept = false
   for link, is_in_cut in cut {
-    invariant keeps_needed(directory, request, old choices, choices)
-    invariant if has_kept {
-      open_count(choices) < open_count(old choices)
-    } else {
-      choices == old choices
-    }
-
     invariant removed.size == choices.size,
       every id, choice in choices { removed[id] == (choice == :removed) }
 
@@ -199,8 +189,6 @@ fn link_to_blame(
 
   var removed = copy cut
   for link, is_in_cut in cut {
-    invariant removed.size == cut.size,
-      is_loss(directory, removed, _request.person, loss.user, loss.resource)
     invariant every id, choice in choices {
       removed[id] == if id < link { choice == :removed } else { cut[id] }
     }

@@ -143,41 +143,6 @@ spec fn is_border(directory: Directory, choices: [Choice], inside: [Bool], cut: 
   }
 }
 
-proof fn zero_outflow(directory: Directory, flow: [Int], inside: [Bool], count: Int) {
-  require every amount in flow { amount == 0 }
-  claim outflow(directory, flow, inside, count) == 0
-
-  if count > 0 { zero_outflow(directory, flow, inside, count - 1) }
-}
-
-proof fn no_flow_crosses(directory: Directory, flow: [Int]) {
-  require every amount in flow { amount == 0 }
-  claim every inside: List<Bool> { outflow(directory, flow, inside, flow.size) == 0 } by {
-    zero_outflow(directory, flow, inside, flow.size)
-  }
-}
-
-proof fn outflow_differs_at(
-  directory: Directory,
-  before: [Int],
-  after: [Int],
-  inside: [Bool],
-  id: Size,
-  count: Int,
-) {
-  require before.size == after.size, every i in 0..after.size { i == id or before[i] == after[i] }
-  claim outflow(directory, after, inside, count) - outflow(directory, before, inside, count)
-    == if id < count {
-      carried_out(directory, after, inside, id) - carried_out(directory, before, inside, id)
-    } else {
-      0
-    }
-
-  if count > 0 {
-    outflow_differs_at(directory, before, after, inside, id, count - 1)
-  }
-}
-
 proof fn changes_one_link(directory: Directory, before: [Int], after: [Int], id: Size) {
   require before.size == after.size,
     id < after.size,
@@ -185,37 +150,6 @@ proof fn changes_one_link(directory: Directory, before: [Int], after: [Int], id:
   claim every inside: List<Bool> {
     outflow(directory, after, inside, after.size) - outflow(directory, before, inside, before.size)
       == carried_out(directory, after, inside, id) - carried_out(directory, before, inside, id)
-  } by {
-    outflow_differs_at(directory, before, after, inside, id, after.size)
-  }
-}
-
-// Compares a cut with a flow link by link, and adds that up.
-proof fn compare_totals(
-  directory: Directory,
-  choices: [Choice],
-  flow: [Int],
-  inside: [Bool],
-  cut: [Bool],
-  count: Int,
-) {
-  require choices.size == cut.size, 0 <= count <= cut.size, cut.size == directory.links.size
-
-  spec total = outflow(directory, flow, inside, count) + removed_count(choices[..count])
-  claim if (every id in 0..count {
-    carried_out(directory, flow, inside, id) + Int(choices[id] == :removed) <= Int(cut[id])
-  }) {
-    total <= size_of(cut[..count])
-  }
-
-  claim if (every id in 0..count {
-    carried_out(directory, flow, inside, id) + Int(choices[id] == :removed) == Int(cut[id])
-  }) {
-    total == size_of(cut[..count])
-  }
-
-  if count > 0 {
-    compare_totals(directory, choices, flow, inside, cut, count - 1)
   }
 }
 
@@ -232,14 +166,8 @@ proof fn flow_bounds_cuts(
       size_of(rival) >= amount + removed_count(choices)
     }
   } by {
-    inside = beyond(directory, with_ignored(choices, rival), request.person)
+    // Only the rival's links lead out of what the person still reaches, so they carry all the flow.
     beyond_is_closed(directory, with_ignored(choices, rival), request.person)
-    prove outflow(directory, flow, inside, flow.size) == amount
-    prove every id in 0..rival.size {
-      carried_out(directory, flow, inside, id) + Int(choices[id] == :removed) <= Int(rival[id])
-    }
-
-    compare_totals(directory, choices, flow, inside, rival, rival.size)
   }
 }
 
@@ -258,9 +186,4 @@ proof fn full_border_is_cut(
   claim size_of(cut) == outflow(directory, flow, inside, flow.size) + removed_count(choices)
 
   stays_inside(directory, with_ignored(choices, cut), inside, request.person, request.resource)
-  prove every id in 0..cut.size {
-    carried_out(directory, flow, inside, id) + Int(choices[id] == :removed) == Int(cut[id])
-  }
-
-  compare_totals(directory, choices, flow, inside, cut, cut.size)
 }

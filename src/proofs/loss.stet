@@ -27,22 +27,7 @@ proof fn crosses_link(directory: Directory, removed: [Bool], link: Size, user: S
     if leads_now(directory, end, node) { leads_now(directory, user, node) }
   } by {
     leads_with_fewer_removed(directory, directory.no_links(), removed, user, start)
-    link_leads(directory, directory.no_links(), link)
     leads_on(directory, directory.no_links(), user, start, end)
-    leads_on(directory, directory.no_links(), user, end, node)
-  }
-}
-
-proof fn out_of_reach(directory: Directory, removed: [Bool], user: Int, start: Size) {
-  require removed.size == directory.links.size,
-    0 <= user < directory.nodes.size,
-    start < directory.nodes.size
-  claim every node in 0..directory.nodes.size {
-    if leads(directory, removed, user, start) and leads(directory, removed, start, node) {
-      leads(directory, removed, user, node)
-    }
-  } by {
-    leads_on(directory, removed, user, start, node)
   }
 }
 
@@ -73,14 +58,9 @@ proof fn loss_needs_a_break(
     prove every id, link in directory.links { not inside[link.from] or inside[link.to] } by {
       link_leads(directory, directory.no_links(), id)
       leads_on(directory, directory.no_links(), link.from, link.to, resource)
-      if not removed[id] {
-        link_leads(directory, removed, id)
-        leads_on(directory, removed, user, link.from, link.to)
-      }
     }
 
     leads_to_itself(directory, removed, user)
-    leads_to_itself(directory, directory.no_links(), resource)
     stays_inside(directory, directory.no_links(), inside, user, resource)
   }
 }
@@ -123,6 +103,5 @@ pub proof fn fewer_removals_spare_others(
     }
   } by {
     leads_with_fewer_removed(directory, fewer, more, user, resource)
-    leads_with_fewer_removed(directory, directory.no_links(), fewer, user, resource)
   }
 }

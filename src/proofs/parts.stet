@@ -65,8 +65,6 @@ proof fn no_links_are_least(
   require every id in 0..links.size { not links[id] }
   claim every part: Size {
     is_least_in(directory, request, choices, part_of, part, links)
-  } by {
-    prove size_of(share(links, part_of, part)) == 0
   }
 }
 
@@ -121,14 +119,6 @@ proof fn joining_leaves_others(
   require every part: Size { is_least_in(directory, request, choices, before, part, plan) }
   claim every part: Size {
     part == joined[0] or is_least_in(directory, request, choices, after, part, plan)
-  } by {
-    if joined.has(part) {
-      prove size_of(share(plan, after, part)) == 0
-    } else {
-      prove is_least_in(directory, request, choices, before, part, plan)
-      prove share(plan, after, part) == share(plan, before, part)
-      prove every rival: List<Bool> { share(rival, after, part) == share(rival, before, part) }
-    }
   }
 }
 
@@ -174,7 +164,5 @@ proof fn least_in_each_part(
   } by {
     past_every_size = (1 << 56) + 1
     shares_add_up(plan, rival, part_of, past_every_size)
-    prove shares_below(plan, part_of, past_every_size) == plan
-    prove shares_below(rival, part_of, past_every_size) == rival
   }
 }

@@ -10,8 +10,6 @@ proof fn plans_are_acceptable(directory: Directory, request: Request, choices: [
   claim every plan: List<Bool> {
     is_plan(directory, request, choices, plan)
       == is_acceptable(directory, request.person, request.resource, plan)
-  } by {
-    if plan.size == choices.size { prove with_ignored(choices, plan) == plan }
   }
 }
 
@@ -33,7 +31,6 @@ proof fn own_memberships_end_access(directory: Directory, request: Request, own:
     leads_on(directory, directory.no_links(), link.from, link.to, request.resource)
   }
 
-  leads_to_itself(directory, directory.no_links(), request.resource)
   stays_inside(directory, own, inside, request.person, request.resource)
 }
 

@@ -6,10 +6,6 @@ pub proof fn same_plans(directory: Directory, request: Request, before: [Choice]
   claim every plan: List<Bool> {
     is_plan(directory, request, after, plan)
       == (is_plan(directory, request, before, plan) and respects(after, plan))
-  } by {
-    if plan.size == before.size {
-      prove with_ignored(before, plan) == with_ignored(after, plan)
-    }
   }
 }
 
