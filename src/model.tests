@@ -41,6 +41,10 @@ fn can_finish(before: [Arrow], after: [Arrow], budget: Int) -> Bool {
   })
 }
 
+fn own_count(arrows: [Arrow]) -> Int {
+  arrows.count(arrow => arrow.from == "ann" and resources_of(arrows, arrow.to).has("#pay"))
+}
+
 // What's wrong with the plan, if anything.
 pub fn fault_in(drawing: Str, plan: Str) -> Text? {
   before = arrows_in(drawing)
@@ -54,6 +58,8 @@ pub fn fault_in(drawing: Str, plan: Str) -> Text? {
     "someone else's access changes"
   } else if removals.size > 0 and can_finish(before, before, removals.size - 1) {
     "there's a shorter plan"
+  } else if removals.any(arrow => arrow.from != "ann") and removals.size == own_count(before) {
+    "her own memberships would do as well"
   } else {
     none
   }
@@ -66,4 +72,5 @@ test "the model finds each kind of fault" {
   expect fault_in(drawing, "ann>A") == "ann still has access"
   expect fault_in(drawing, "D>E") == "someone else's access changes"
   expect fault_in(drawing, "ann>A ann>B") == "there's a shorter plan"
+  expect fault_in("ann>A A>B B>#pay", "A>B") == "her own memberships would do as well"
 }

@@ -1,5 +1,6 @@
 import random
 import ./model { fault_in }
+import ./report
 import ./sketch { arrows_of, id_of, sketch }
 
 // The plan that takes #pay from ann.
@@ -107,4 +108,27 @@ test "a tie goes to the person's own memberships after a conflict too" {
   // Only removing both of H0>X and H0>Y would be shorter than the three ways into H0.
   drawing = "ann>A ann>B ann>C A>H0 B>H0 C>H0 H0>X H0>Y X>#pay Y>#pay bob>H0 ann>D D>E E>#pay"
   expect plan_for(drawing) == "ann>A ann>B ann>C ann>D"
+}
+
+test "each removal is explained by a real chain that no other removal cuts" {
+  drawing = tangle(each(0..100))
+  drawn = sketch(drawing)
+  request = Request { person: id_of(drawn, "ann"), resource: id_of(drawn, "#pay") }
+  plan = shortest_plan(drawn, request)
+  removals = arrows_of(drawn, plan)
+  printed = report.describe(drawn, request, plan).replace("\"", "")
+
+  var explained = List<Text>()
+  for line in printed.lines() {
+    chain = line.strip_prefix("   Cuts ") else continue
+    names = chain.split_text(" > ").list()
+    expect names.first() == "ann" and names.last() == "#pay"
+    for i in 1..names.size {
+      arrow = "{names[i - 1]}>{names[i]}"
+      expect drawing.words().has(arrow)
+      if removals.words().has(arrow) { explained.push(arrow) }
+    }
+  }
+
+  expect explained.join(" ") == removals
 }
