@@ -11,3 +11,10 @@
 4. I'm told everything else that the person would lose, and nothing that they'd keep.
 5. Groups that are nested in a circle never hang the search or hide a chain.
 6. An export that's damaged or ambiguous is refused, so I never get a plan that's based on a guess.
+
+## Other rules
+- Names are compared exactly, so "Ann" isn't "ann". A user, a group and a resource may share a name.
+- Only groups are granted resources, and a plan never removes a grant.
+- A membership that's listed twice is one membership, and takes one removal.
+- The order of the export never affects the output. Among equally short plans that change the nesting of groups, the choice is repeatable but has no other meaning.
+- Names are printed in quotes. Quotes, backslashes, control characters and direction marks in them are escaped.
