@@ -1,6 +1,7 @@
 // What it means for a chain to lead from one node to another, and the facts that follow from that.
 // None of this is in the built program.
 import ./directory { Directory }
+import ./rules { size_of }
 
 // The positions of some links, in order. It may be of any length, and go around circles.
 spec data Chain { links: List<Int> }
@@ -41,6 +42,15 @@ pub spec fn beyond(directory: Directory, removed: [Bool], from: Int) -> [Bool] {
 pub spec fn is_subset(some_links: [Bool], all_links: [Bool]) -> Bool {
   some_links.size == all_links.size and every id in 0..some_links.size {
     if some_links[id] { all_links[id] }
+  }
+}
+
+pub proof fn subset_is_smaller(fewer: [Bool], more: [Bool]) {
+  require is_subset(fewer, more)
+  claim fewer == more or size_of(fewer) < size_of(more)
+
+  if more.size > 0 {
+    subset_is_smaller(fewer[..more.size - 1], more[..more.size - 1])
   }
 }
 

@@ -5,7 +5,7 @@
 // are acceptable together, nothing is shorter. If they harm someone together, the parts that are to
 // blame are joined, and planned again as one.
 import graph
-import ./chains { is_subset, leads_with_fewer_removed }
+import ./chains { is_subset, leads_with_fewer_removed, subset_is_smaller }
 import ./cut { Choice, Request, respects, with_ignored }
 import ./directory { Directory }
 import ./loss { Loss, find_loss, fewer_removals_spare_others }

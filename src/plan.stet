@@ -1,12 +1,13 @@
 // Chooses the memberships to remove.
 import ./chains {
-  beyond, beyond_is_closed, leads, leads_on, leads_with_fewer_removed, link_leads, stays_inside,
+  beyond, beyond_is_closed, is_subset, leads, leads_on, leads_with_fewer_removed, link_leads,
+  stays_inside, subset_is_smaller,
 }
 import ./cut { Choice, Request }
 import ./directory { Directory, count_links }
 import ./parts { plan_in_parts }
 import ./reach { walk }
-import ./rules { is_a, is_acceptable, leads_now, size_of, spares_others }
+import ./rules { is_a, is_acceptable, is_only_own, leads_now, size_of, spares_others }
 import ./search { improve, is_plan, narrow, same_plans }
 
 part proofs/plan
@@ -25,7 +26,15 @@ pub fn shortest_plan(directory: Directory, request: Request) -> List<Bool> {
     }
   }
 
-  // Only a shorter plan replaces this one, so a tie leaves the nesting of groups alone.
+  // The nesting of groups is left alone, unless changing it makes the plan shorter.
+  claim every rival: List<Bool> {
+    if is_acceptable(directory, request.person, request.resource, rival)
+        and is_only_own(directory, request.person, rival) {
+      result == rival or size_of(result) < size_of(rival)
+    }
+  }
+
+  // Only a shorter plan replaces this one.
   var best = own_memberships(directory, request)
   var choices: List<Choice> = List.filled_by(directory.links.size, link => {
     if directory.is_membership(link) { :open } else { :kept }
@@ -39,7 +48,10 @@ pub fn shortest_plan(directory: Directory, request: Request) -> List<Bool> {
     :no_plan => {}
     :found(plan) => return plan
     :conflict(_) => {
-      if plan_in_parts(directory, request, choices, best) is some(plan) { return plan }
+      if plan_in_parts(directory, request, choices, best) is some(plan) {
+        return if count_links(plan) < count_links(best) { plan } else { best }
+      }
+
       improve(directory, request, choices, edit best)
     }
   }
@@ -51,12 +63,19 @@ pub fn shortest_plan(directory: Directory, request: Request) -> List<Bool> {
 fn own_memberships(directory: Directory, request: Request) -> List<Bool> {
   proved require request.is_in(directory)
   claim is_acceptable(directory, request.person, request.resource, result)
+  claim every rival: List<Bool> {
+    if is_acceptable(directory, request.person, request.resource, rival)
+        and is_only_own(directory, request.person, rival) {
+      result == rival or size_of(result) < size_of(rival)
+    }
+  }
 
   leads_there = walk(directory, directory.no_links(), request.resource, :backward).has
   own = directory.links.map(link => link.from == request.person and leads_there[link.to])
   proof {
     own_memberships_end_access(directory, request, own)
     own_memberships_spare_others(directory, request, own)
+    own_memberships_are_needed(directory, request, own)
   }
 
   own

@@ -33,3 +33,10 @@ pub spec fn is_acceptable(directory: Directory, person: Int, resource: Int, plan
     and not leads(directory, plan, person, resource)
     and spares_others(directory, plan, person)
 }
+
+// Whether the plan only takes the person out of groups, and leaves their nesting alone.
+pub spec fn is_only_own(directory: Directory, person: Int, plan: [Bool]) -> Bool {
+  plan.size == directory.links.size and every id, link in directory.links {
+    if plan[id] { link.from == person }
+  }
+}

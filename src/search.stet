@@ -69,12 +69,13 @@ pub fn improve(
   decreases open_count(choices)
   claim terminates
   claim best == old best or is_plan(directory, request, choices, best)
-  claim size_of(best) <= size_of(old best), needs(directory, request, choices, size_of(best))
+  claim best == old best or size_of(best) < size_of(old best)
+  claim needs(directory, request, choices, size_of(best))
 
   loop {
     invariant decides(old choices, choices), open_count(choices) <= open_count(old choices)
     invariant best == old best or is_plan(directory, request, old choices, best)
-    invariant size_of(best) <= size_of(old best)
+    invariant best == old best or size_of(best) < size_of(old best)
     invariant every rival: List<Bool> {
       if is_plan(directory, request, old choices, rival) {
         respects(choices, rival) or size_of(rival) >= size_of(best)

@@ -37,15 +37,6 @@ spec fn is_least_in(
   }
 }
 
-proof fn subset_is_smaller(fewer: [Bool], more: [Bool]) {
-  require is_subset(fewer, more)
-  claim size_of(fewer) <= size_of(more)
-
-  if more.size > 0 {
-    subset_is_smaller(fewer[..more.size - 1], more[..more.size - 1])
-  }
-}
-
 proof fn sizes_add(a: [Bool], b: [Bool], both: [Bool]) {
   require a.size == both.size, b.size == both.size
   require every id in 0..both.size { Int(a[id]) + Int(b[id]) == Int(both[id]) }
