@@ -43,12 +43,17 @@ pub fn Directory.new(take nodes: List<Node>, take links: List<Link>) -> Director
   Directory { nodes, links, links_from, links_to }
 }
 
-fn can_link(nodes: [Node], link: Link) -> Bool {
+pub fn can_link(nodes: [Node], link: Link) -> Bool {
   if link.from >= nodes.size or link.to >= nodes.size { return false }
   (nodes[link.from].kind, nodes[link.to].kind) is (:user | :group, :group) | (:group, :resource)
 }
 
 pub fn Directory.find(self, kind: Kind, name: Str) -> Size? {
+  claim match result {
+    some(id) => id < @nodes.size and @nodes[id].kind == kind and @nodes[id].name == name
+    none => every node in @nodes { node.kind != kind or node.name != name }
+  }
+
   @nodes.find_where(node => node.kind == kind and node.name == name)
 }
 

@@ -1,3 +1,4 @@
+import random
 import ./sketch { arrow_of }
 
 fn arrows_in(source: Str) -> Text {
@@ -25,6 +26,36 @@ fn office() -> Text {
 test "memberships and grants become links, in an order that doesn't depend on the export's" {
   expect arrows_in(office()) == "B>A ann>B bob>B A>B A>#pay B>#pay"
   expect read(office()).find(:resource, "#idle") is not none
+}
+
+// The same few names serve as users, groups and resources.
+const names: List<Text> = ["a", "A", "ab", "é", ""]
+
+fn some_names(edit rng: random.Rng) -> List<Text> {
+  List.filled_by(rng.below(5), _ => names[rng.below(names.size)])
+}
+
+test "shuffling an export, or repeating its members, leaves the directory as it was" {
+  var rng = random.new(each(0..100))
+  var export = Export {
+    users: names,
+    groups: names.map(name => {
+      Group { name, users: some_names(edit rng), subgroups: some_names(edit rng) }
+    }),
+    resources: names.map(name => Resource { name, granted_to: some_names(edit rng) }),
+  }
+
+  before = read(json.encode(export))
+  rng.shuffle(edit export.users)
+  rng.shuffle(edit export.groups)
+  rng.shuffle(edit export.resources)
+  for edit group in export.groups {
+    group.users = group.users.reversed() + group.users
+    rng.shuffle(edit group.subgroups)
+  }
+
+  for edit resource in export.resources { rng.shuffle(edit resource.granted_to) }
+  expect read(json.encode(export)) == before
 }
 
 test "a membership or a grant that's listed twice counts once" {
