@@ -20,6 +20,29 @@ spec fn is_chain(directory: Directory, removed: [Bool], chain: [Int], from: Int,
     and is_chain(directory, removed, chain[..chain.size - 1], from, directory.links[last].from)
 }
 
+// Whether a link that isn't removed goes straight from one node to the other.
+pub spec fn is_linked(directory: Directory, removed: [Bool], from: Int, to: Int) -> Bool {
+  opaque
+  any id, link in directory.links {
+    link.from == from and link.to == to and removed.get(id) != true
+  }
+}
+
+// Whether these are the nodes of a chain, in order.
+pub spec fn is_route(
+  directory: Directory,
+  removed: [Bool],
+  nodes: [Size],
+  from: Int,
+  to: Int,
+) -> Bool {
+  nodes.size > 0
+    and nodes[0] == from
+    and nodes[nodes.size - 1] == to
+    and (every node in nodes { node < directory.nodes.size })
+    and every i in 1..nodes.size { is_linked(directory, removed, nodes[i - 1], nodes[i]) }
+}
+
 // Whether the only links out of the flagged nodes are removed ones.
 pub spec fn is_closed(directory: Directory, removed: [Bool], inside: [Bool]) -> Bool {
   removed.size == directory.links.size

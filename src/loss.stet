@@ -137,7 +137,8 @@ fn unjoined_pair(directory: Directory, removed: [Bool], users: [Size], resources
 // The nodes of this kind that `person` reaches now, and wouldn't once the links are removed.
 pub fn lost_by(directory: Directory, removed: [Bool], person: Size, kind: Kind) -> List<Size> {
   require removed.size == directory.links.size, person < directory.nodes.size
-  claim every node in result { is_a(directory, node, kind) }
+  claim result.strictly_sorted((a, b) => a < b),
+    every node in result { is_a(directory, node, kind) }
   claim every node in 0..directory.nodes.size {
     result.has(node)
       == (is_a(directory, node, kind)

@@ -7,7 +7,7 @@ import ./cut { Choice, Request }
 import ./directory { Directory, count_links }
 import ./parts { plan_in_parts }
 import ./reach { walk }
-import ./rules { is_a, is_acceptable, is_only_own, leads_now, size_of, spares_others }
+import ./rules { is_a, is_acceptable, is_only_own, is_shortest, leads_now, size_of, spares_others }
 import ./search { improve, is_plan, narrow, same_plans }
 
 part proofs/plan
@@ -19,12 +19,7 @@ pub fn shortest_plan(directory: Directory, request: Request) -> List<Bool> {
   require request.resource < directory.nodes.size
   require directory.nodes[request.resource].kind == :resource
   claim terminates
-  claim is_acceptable(directory, request.person, request.resource, result)
-  claim every rival: List<Bool> {
-    if is_acceptable(directory, request.person, request.resource, rival) {
-      size_of(result) <= size_of(rival)
-    }
-  }
+  claim is_shortest(directory, request.person, request.resource, result)
 
   // The nesting of groups is left alone, unless changing it makes the plan shorter.
   claim every rival: List<Bool> {

@@ -1,12 +1,13 @@
 // Follows chains of links.
-import ./chains { leads, leads_on, stays_inside }
+import ./chains { is_linked, is_route, leads, leads_on, stays_inside }
 import ./directory { Directory }
 
 // Forward goes from a member to its groups and their resources, and backward goes the other way.
 pub type Direction = forward | backward
 
 // The nodes that a walk came to, both as a list and as a flag for each node of the directory.
-pub data Reached { nodes: List<Size>, has: List<Bool> }
+// For each node of the list, `previous` has the position there of the one that the walk came from.
+pub data Reached { nodes: List<Size>, has: List<Bool>, previous: List<Size> }
 
 // Finds `start` and every node that a chain joins it to, without using the removed links. No node
 // is visited twice, so a circle of groups costs no more than a line of them.
@@ -23,6 +24,11 @@ pub fn walk(directory: Directory, removed: [Bool], start: Size, direction: Direc
     if result.has[node] { result.nodes.has(node) }
   }
 
+  claim if direction == :forward {
+    is_tree(directory, removed, start, result.nodes, result.previous)
+  }
+
+  var previous: List<Size> = [0]
   var nodes: List<Size> = [start], has = List.filled(directory.nodes.size, false), done = 0
   has[start] = true
   while done < nodes.size {
@@ -32,6 +38,7 @@ pub fn walk(directory: Directory, removed: [Bool], start: Size, direction: Direc
     spec work_left = has.count(is_reached => not is_reached) + nodes.size
     for at, link in links_ahead(directory, node, direction) {
       invariant lists_flagged(nodes, has)
+      invariant if direction == :forward { is_tree(directory, removed, start, nodes, previous) }
       invariant every n in nodes { is_joined(directory, removed, start, n, direction) }
       invariant every i in 0..done { is_explored(directory, removed, has, nodes[i], direction) }
       invariant every i in 0..at {
@@ -46,6 +53,7 @@ pub fn walk(directory: Directory, removed: [Bool], start: Size, direction: Direc
         proof joins_next(directory, removed, start, link)
         has[next] = true
         nodes.push(next)
+        previous.push(done)
       }
     }
 
@@ -53,7 +61,30 @@ pub fn walk(directory: Directory, removed: [Bool], start: Size, direction: Direc
   }
 
   proof misses_nothing(directory, removed, has, start, direction)
-  Reached { nodes, has }
+  Reached { nodes, has, previous }
+}
+
+// The nodes of a shortest chain between these two that uses none of the removed links.
+pub fn route(directory: Directory, removed: [Bool], from: Size, to: Size) -> List<Size> {
+  require removed.size == directory.links.size, from < directory.nodes.size
+  proved require to < directory.nodes.size, leads(directory, removed, from, to)
+  claim terminates
+  claim is_route(directory, removed, result, from, to)
+
+  if from == to { return [from] }
+  reached = walk(directory, removed, from, :forward)
+  var at = reached.nodes.find(to) else never
+  var backward: List<Size> = [to]
+  while at > 0 {
+    invariant 0 <= at < reached.nodes.size
+    invariant is_route(directory, removed, backward.reversed(), reached.nodes[at], to)
+    decreases at
+
+    at = reached.previous[at]
+    backward.push(reached.nodes[at])
+  }
+
+  backward.reversed()
 }
 
 fn links_ahead(directory: Directory, node: Size, direction: Direction) -> [Size] {
@@ -80,6 +111,19 @@ pub spec fn is_joined(
   match direction {
     :forward => leads(directory, removed, start, node)
     :backward => leads(directory, removed, node, start)
+  }
+}
+
+// Whether the first node is `start`, and a link leads to each of the rest from an earlier one.
+spec fn is_tree(
+  directory: Directory,
+  removed: [Bool],
+  start: Int,
+  nodes: [Size],
+  previous: [Size],
+) -> Bool {
+  nodes.first() == start and previous.size == nodes.size and every i in 1..nodes.size {
+    previous[i] < i and is_linked(directory, removed, nodes[previous[i]], nodes[i])
   }
 }
 

@@ -24,3 +24,16 @@ test "a circle neither hangs a walk nor hides what's beyond it" {
   expect reached_names(circle, "ann", :forward) == "ann A B C #pay"
   expect reached_names(circle, "#pay", :backward) == "#pay C B A ann"
 }
+
+fn route_in(arrows: Str, from: Str, to: Str, removed: Str = "") -> Text {
+  drawn = sketch(arrows)
+  nodes = route(drawn, flags_of(drawn, removed), id_of(drawn, from), id_of(drawn, to))
+  nodes.map(node => drawn.nodes[node].name).join(" ")
+}
+
+test "a route is a shortest chain, and goes around removed links" {
+  two_ways = "ann>A A>B B>A B>C A>C C>#pay"
+  expect route_in(two_ways, "ann", "#pay") == "ann A C #pay"
+  expect route_in(two_ways, "ann", "#pay", removed: "A>C") == "ann A B C #pay"
+  expect route_in(two_ways, "A", "A") == "A"
+}

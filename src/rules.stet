@@ -34,6 +34,13 @@ pub spec fn is_acceptable(directory: Directory, person: Int, resource: Int, plan
     and spares_others(directory, plan, person)
 }
 
+// Whether the plan is acceptable, and no shorter one is.
+pub spec fn is_shortest(directory: Directory, person: Int, resource: Int, plan: [Bool]) -> Bool {
+  is_acceptable(directory, person, resource, plan) and every rival: List<Bool> {
+    if is_acceptable(directory, person, resource, rival) { size_of(plan) <= size_of(rival) }
+  }
+}
+
 // Whether the plan only takes the person out of groups, and leaves their nesting alone.
 pub spec fn is_only_own(directory: Directory, person: Int, plan: [Bool]) -> Bool {
   plan.size == directory.links.size and every id, link in directory.links {
