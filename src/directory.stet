@@ -1,5 +1,6 @@
 // A directory as one graph. Users, groups and resources are its nodes, and memberships and grants
 // are its links. A user has access to a resource if a chain of links leads from one to the other.
+import ./wording
 
 pub type Kind = user | group | resource
 pub data Node { kind: Kind, name: Text }
@@ -73,11 +74,20 @@ pub fn Directory.no_links(self) -> List<Bool> {
 pub fn count_links(links: [Bool]) -> Size { links.count(is_flagged => is_flagged) }
 
 // Such as `group "Domain Admins"`.
-pub fn Node.label(self) -> Text { "{@kind.name} {@quoted_name()}" }
+pub fn Node.label(self) -> Text {
+  claim result == wording.label(self)
+
+  "{@kind.name} {@quoted_name()}"
+}
 
 // Names come from other people, so they're escaped: one can't pass for another line of a plan, or
 // drive the terminal.
 pub fn Node.quoted_name(self) -> Text {
+  claim result == wording.quoted(@name)
+
+  // No name breaks a line, or holds an escape code.
+  claim every byte in result.bytes { byte >= ' ' }
+
   var quoted = "\""
   for char in @name.chars {
     if char.is_unsafe_to_print() {

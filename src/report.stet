@@ -1,14 +1,30 @@
 // Puts a plan into words.
 import ./cut { Request }
 import ./directory { Directory }
-import ./explain { explain }
+import ./explain { Explanation, Removal, explain, explains }
 import ./rules { is_shortest }
+import ./wording
+
+// Whether the text gives just this plan's removals and the person's other losses.
+pub spec fn reports(directory: Directory, request: Request, plan: [Bool], text: [u8]) -> Bool {
+  any explanation: Explanation {
+    explains(directory, request, plan, explanation)
+      and text == wording.whole(directory, request, explanation)
+  }
+}
 
 pub fn describe(directory: Directory, request: Request, plan: [Bool]) -> Text {
   proved require request.is_in(directory)
   proved require is_shortest(directory, request.person, request.resource, plan)
+  claim terminates
+  claim reports(directory, request, plan, result)
 
-  explanation = explain(directory, request, plan)
+  in_words(directory, request, explain(directory, request, plan))
+}
+
+fn in_words(directory: Directory, request: Request, explanation: Explanation) -> Text {
+  claim result == wording.whole(directory, request, explanation)
+
   person = directory.nodes[request.person].label()
   resource = directory.nodes[request.resource].label()
   if explanation.removals.is_empty() {
@@ -17,20 +33,50 @@ pub fn describe(directory: Directory, request: Request, plan: [Bool]) -> Text {
 
   count = explanation.removals.size.with_noun("removal", "removals")
   var text = "To end the access of {person} to {resource}, make {count}:\n\n"
-  for index, removal in explanation.removals {
-    link = directory.links[removal.link]
-    member = directory.nodes[link.from].label()
-    text.add("{index + 1}. Remove {member} from {directory.nodes[link.to].label()}\n")
-    names = (removal.before + removal.after).map(node => directory.nodes[node].quoted_name())
-    text.add("   Cuts {names.join(" > ")}\n")
-  }
-
+  text.add(steps(directory, explanation.removals))
   text.add(section(directory, "Other resources that {person} loses", explanation.resources))
   text.add(section(directory, "Groups that {person} is no longer in", explanation.groups))
   text + "\nEveryone else keeps exactly the access they have.\n"
 }
 
+fn steps(directory: Directory, removals: [Removal]) -> Text {
+  claim result == wording.steps(directory, removals)
+
+  var text = ""
+  for index, removal in removals {
+    invariant text == wording.steps(directory, removals[..index])
+
+    text.add(step(directory, index + 1, removal))
+  }
+
+  text
+}
+
+fn step(directory: Directory, number: Int, removal: Removal) -> Text {
+  claim result == wording.step(directory, number, removal)
+
+  link = directory.links[removal.link]
+  "{number}. Remove {directory.nodes[link.from].label()} from {directory.nodes[link.to].label()}\n"
+    + "   Cuts {chain(directory, removal.before)} > {chain(directory, removal.after)}\n"
+}
+
+fn chain(directory: Directory, nodes: [Size]) -> Text {
+  claim result == wording.chain(directory, nodes)
+
+  var text = ""
+  for at, node in nodes {
+    invariant text == wording.chain(directory, nodes[..at])
+
+    if at > 0 { text.add(" > ") }
+    text.add(directory.nodes[node].quoted_name())
+  }
+
+  text
+}
+
 fn section(directory: Directory, title: Str, nodes: [Size]) -> Text {
+  claim result == wording.section(directory, title, nodes)
+
   if nodes.is_empty() { return "\n{title}: none\n" }
   var text = "\n{title}:\n"
   for node in nodes { text.add("   {directory.nodes[node].quoted_name()}\n") }

@@ -1,0 +1,80 @@
+// Exactly what's printed for a plan. None of this is in the built program.
+import ./cut { Request }
+import ./directory { Directory, Node }
+import ./explain { Explanation, Removal }
+
+pub spec fn whole(directory: Directory, request: Request, explanation: Explanation) -> [u8] {
+  person = label_at(directory, request.person)
+  resource = label_at(directory, request.resource)
+  count = explanation.removals.size
+  if count == 0 {
+    return "Nothing to remove: " + person + " has no access to " + resource + ".\n"
+  }
+
+  "To end the access of "
+    + person
+    + " to "
+    + resource
+    + ", make "
+    + decimal_with_commas(count)
+    + (if count == 1 { " removal:\n\n" } else { " removals:\n\n" })
+    + steps(directory, explanation.removals)
+    + section(directory, "Other resources that " + person + " loses", explanation.resources)
+    + section(directory, "Groups that " + person + " is no longer in", explanation.groups)
+    + "\nEveryone else keeps exactly the access they have.\n"
+}
+
+pub spec fn steps(directory: Directory, removals: [Removal]) -> [u8] {
+  last = removals.last() else return []
+  steps(directory, removals[..removals.size - 1]) + step(directory, removals.size, last)
+}
+
+pub spec fn step(directory: Directory, number: Int, removal: Removal) -> [u8] {
+  link = directory.links.get(removal.link) else return []
+  signed_decimal(number)
+    + ". Remove "
+    + label_at(directory, link.from)
+    + " from "
+    + label_at(directory, link.to)
+    + "\n   Cuts "
+    + chain(directory, removal.before)
+    + " > "
+    + chain(directory, removal.after)
+    + "\n"
+}
+
+pub spec fn chain(directory: Directory, nodes: [Size]) -> [u8] {
+  last = nodes.last() else return []
+  if nodes.size == 1 { return name_at(directory, last) }
+  chain(directory, nodes[..nodes.size - 1]) + " > " + name_at(directory, last)
+}
+
+pub spec fn section(directory: Directory, title: [u8], nodes: [Size]) -> [u8] {
+  if nodes.is_empty() { return "\n" + title + ": none\n" }
+  "\n" + title + ":\n" + nodes.flat_map(node => "   " + name_at(directory, node) + "\n")
+}
+
+spec fn label_at(directory: Directory, id: Int) -> [u8] {
+  node = directory.nodes.get(id) else return []
+  label(node)
+}
+
+spec fn name_at(directory: Directory, id: Int) -> [u8] {
+  node = directory.nodes.get(id) else return []
+  quoted(node.name)
+}
+
+pub spec fn label(node: Node) -> [u8] {
+  opaque
+  node.kind.name + " " + quoted(node.name)
+}
+
+pub spec fn quoted(name: Str) -> [u8] {
+  opaque
+  "\"" + name.char_list().flat_map(char => escaped(char)) + "\""
+}
+
+spec fn escaped(char: Char) -> [u8] {
+  if char.is_unsafe_to_print() { return "\\u" + Int(char).hex(4) }
+  if char is '"' | '\\' { "\\{char}" } else { "{char}" }
+}
