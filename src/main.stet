@@ -4,11 +4,8 @@
 import cli
 import io
 import system
-import ./cut { Request }
-import ./directory { Directory, Node }
+import ./answer { NotInExport, answer, is_answer }
 import ./export { BadExport }
-import ./plan { shortest_plan }
-import ./report
 
 // Prints the fewest membership removals that end a user's access to a resource, and leave everyone
 // else's access as it is.
@@ -20,21 +17,15 @@ data Options {
 
 Options is cli.Cli { export as "EXPORT", user as "USER", resource as "RESOURCE" }
 
-data NotInExport { node: Node }
-
-fn look_up(directory: Directory, node: Node) -> Size {
-  directory.find(node.kind, node.name) else fail NotInExport { node }
-}
-
 fn run(options: Options) -> Text {
-  input = io.reader_or_stdin(options.export.path())
-  directory = export.read(input.read_all())
-  request = Request {
-    person: look_up(directory, Node { kind: :user, name: options.user }),
-    resource: look_up(directory, Node { kind: :resource, name: options.resource }),
+  claim if succeeds {
+    any io.Reader.read_all(_, _) returned source {
+      is_answer(source, options.user, options.resource, result)
+    }
   }
 
-  report.describe(directory, request, shortest_plan(directory, request))
+  input = io.reader_or_stdin(options.export.path())
+  answer(input.read_all(), options.user, options.resource)
 }
 
 fn report_error(exit_code: u8, message: Str) -> u8 {
@@ -42,6 +33,19 @@ fn report_error(exit_code: u8, message: Str) -> u8 {
 }
 
 fn main() -> u8 {
+  // All that's printed is the answer to the command line, for the export that was read.
+  claim before io.write_stdout(text) {
+    any cli.read<Options>(_, _, _, _, _) returned options {
+      any io.Reader.read_all(_, _) returned source {
+        is_answer(source, options.user, options.resource, text)
+      }
+    }
+  }
+
+  claim io.Reader.read_all.calls.size <= 1, io.write_stdout.calls.size <= 1
+  claim never uses Stdout except [cli.read, cli.report, io.write_stdout]
+  claim if result == 0 { cli.report called or io.write_stdout returned _ }
+
   options = cli.read<Options>("revplan") catch e { return cli.report(e) }
   text = run(options) catch e {
     return match e {

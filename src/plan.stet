@@ -7,7 +7,9 @@ import ./cut { Choice, Request }
 import ./directory { Directory, count_links }
 import ./parts { plan_in_parts }
 import ./reach { walk }
-import ./rules { is_a, is_acceptable, is_only_own, is_shortest, leads_now, size_of, spares_others }
+import ./rules {
+  is_a, is_acceptable, is_only_own, is_shortest, leads_now, prefers_own, size_of, spares_others,
+}
 import ./search { improve, is_plan, narrow, same_plans }
 
 part proofs/plan
@@ -20,14 +22,7 @@ pub fn shortest_plan(directory: Directory, request: Request) -> List<Bool> {
   require directory.nodes[request.resource].kind == :resource
   claim terminates
   claim is_shortest(directory, request.person, request.resource, result)
-
-  // The nesting of groups is left alone, unless changing it makes the plan shorter.
-  claim every rival: List<Bool> {
-    if is_acceptable(directory, request.person, request.resource, rival)
-        and is_only_own(directory, request.person, rival) {
-      result == rival or size_of(result) < size_of(rival)
-    }
-  }
+  claim prefers_own(directory, request.person, request.resource, result)
 
   // Only a shorter plan replaces this one.
   var best = own_memberships(directory, request)
@@ -58,12 +53,7 @@ pub fn shortest_plan(directory: Directory, request: Request) -> List<Bool> {
 fn own_memberships(directory: Directory, request: Request) -> List<Bool> {
   proved require request.is_in(directory)
   claim is_acceptable(directory, request.person, request.resource, result)
-  claim every rival: List<Bool> {
-    if is_acceptable(directory, request.person, request.resource, rival)
-        and is_only_own(directory, request.person, rival) {
-      result == rival or size_of(result) < size_of(rival)
-    }
-  }
+  claim prefers_own(directory, request.person, request.resource, result)
 
   leads_there = walk(directory, directory.no_links(), request.resource, :backward).has
   own = directory.links.map(link => link.from == request.person and leads_there[link.to])

@@ -47,3 +47,13 @@ pub spec fn is_only_own(directory: Directory, person: Int, plan: [Bool]) -> Bool
     if plan[id] { link.from == person }
   }
 }
+
+// The rule for ties: the nesting of groups is left alone, unless changing it makes the plan
+// shorter.
+pub spec fn prefers_own(directory: Directory, person: Int, resource: Int, plan: [Bool]) -> Bool {
+  every rival: List<Bool> {
+    if is_acceptable(directory, person, resource, rival) and is_only_own(directory, person, rival) {
+      plan == rival or size_of(plan) < size_of(rival)
+    }
+  }
+}
