@@ -59,50 +59,45 @@ pub spec fn keeps_needed(
 }
 
 // Replaces `best` with a shortest plan that respects the choices, if that's shorter.
-pub fn improve(
-  directory: Directory,
-  request: Request,
-  take choices: List<Choice>,
-  edit best: List<Bool>,
-) {
+pub fn improve(directory: Directory, request: Request, choices: [Choice], edit best: List<Bool>) {
   proved require choices.size == directory.links.size, request.is_in(directory)
-  decreases open_count(choices)
   claim terminates
   claim best == old best or is_plan(directory, request, choices, best)
   claim best == old best or size_of(best) < size_of(old best)
   claim needs(directory, request, choices, size_of(best))
 
-  loop {
-    invariant decides(old choices, choices), open_count(choices) <= open_count(old choices)
-    invariant best == old best or is_plan(directory, request, old choices, best)
+  // The branches that are still to be tried. With a list, no search is too deep for the stack.
+  var pending: List<List<Choice>> = [copy choices]
+  while not pending.is_empty() {
+    invariant every branch in pending { decides(choices, branch) }
+    invariant best == old best or is_plan(directory, request, choices, best)
     invariant best == old best or size_of(best) < size_of(old best)
     invariant every rival: List<Bool> {
-      if is_plan(directory, request, old choices, rival) {
-        respects(choices, rival) or size_of(rival) >= size_of(best)
+      if is_plan(directory, request, choices, rival) and size_of(rival) < size_of(best) {
+        any branch in pending { respects(branch, rival) }
       }
     }
 
-    decreases open_count(choices)
+    decreases pending.sum(branch => tree_size(open_count(branch)))
 
-    spec before = choices
-    outcome = narrow(directory, request, edit choices, count_links(best))
+    var branch = pending.pop() else never
+    spec before = branch
+    outcome = narrow(directory, request, edit branch, count_links(best))
     proof {
-      same_plans(directory, request, old choices, before)
-      same_plans(directory, request, old choices, choices)
+      same_plans(directory, request, choices, before)
+      same_plans(directory, request, choices, branch)
+      tree_size_grows(open_count(branch), open_count(before))
     }
 
     match take outcome {
-      :no_plan => return
-      :found(plan) => {
-        best = plan
-        return
-      }
+      :no_plan => {}
+      :found(plan) => best = plan
       :conflict(link) => {
-        // Each level of recursion removes a link, so it's never deeper than `best` is long.
-        choices[link] = :removed
-        proof same_plans(directory, request, old choices, choices)
-        improve(directory, request, copy choices, edit best)
-        choices[link] = :kept
+        // Removing the link is tried first.
+        branch[link] = :kept
+        pending.push(branch)
+        branch[link] = :removed
+        pending.push(branch)
       }
     }
   }

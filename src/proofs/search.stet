@@ -1,5 +1,17 @@
 part of search
 
+// The most branches that a search can try, with this many open links.
+spec fn tree_size(open: Int) -> Int {
+  claim result >= 1
+
+  if open <= 0 { 1 } else { 1 + 2 * tree_size(open - 1) }
+}
+
+proof fn tree_size_grows(fewer: Int, more: Int) {
+  require fewer <= more
+  claim tree_size(fewer) <= tree_size(more)
+}
+
 // Deciding about open links leaves just the plans that agree with those decisions.
 pub proof fn same_plans(directory: Directory, request: Request, before: [Choice], after: [Choice]) {
   require decides(before, after)
