@@ -73,6 +73,7 @@ pub fn smallest_cut(
   while least_size < limit {
     // Each unit of flow needs a link of its own in any cut, besides those that are removed already.
     invariant is_flow(directory, request, choices, flow, least_size - removed_count(choices))
+    invariant every amount in flow { amount <= least_size }
 
     explored = explore(directory, request, choices, flow)
     if not explored.has[request.resource] {
@@ -190,13 +191,16 @@ fn send_unit(
     fits(_choices, flow),
     _person < _directory.nodes.size
   proved require steps.size > 0, is_trail(_directory, _person, _choices, flow, steps)
+  proved require every amount in flow { amount < Int.max_value() }
   claim terminates
   claim flow.size == (old flow).size, fits(_choices, flow)
+  claim every id, amount in flow { amount <= (old flow)[id] + 1 }
   claim adds_unit(_directory, old flow, flow, _person, steps[steps.size - 1].node)
 
   var at: Size? = steps.size - 1
   while at is some(index) {
     invariant every i in 0..=(at else -1) { flow[steps[i].link] == (old flow)[steps[i].link] }
+    invariant every id, amount in flow { amount <= (old flow)[id] + 1 }
     invariant adds_unit(
       _directory,
       old flow,

@@ -16,6 +16,7 @@ pub type Directory {
   pub readonly links_from: List<List<Size>>,
   pub readonly links_to: List<List<Size>>,
 }
+  claim @nodes.size < 1 << 32  // A Map holds no more, and nor does the UnionFind in parts.stet.
   claim every link in @links { can_link(@nodes, link) }
 
   // `links_from` and `links_to` list exactly the links that start and end at each node.
@@ -31,7 +32,7 @@ pub type Directory {
   }
 
 pub fn Directory.new(take nodes: List<Node>, take links: List<Link>) -> Directory {
-  require every i in 0..links.size { can_link(nodes, links[i]) }
+  require nodes.size < 1 << 32, every i in 0..links.size { can_link(nodes, links[i]) }
   claim result.nodes == nodes, result.links == links
 
   var links_from = List.filled(nodes.size, List<Size>())

@@ -1,6 +1,8 @@
 // revplan EXPORT USER RESOURCE
 //
 // Prints a plan, and changes nothing.
+must not panic
+
 import cli
 import io
 import system

@@ -75,7 +75,7 @@ pub fn plan_in_parts(
 // But a group that reaches the resource by kept links alone joins nothing, since every chain has to
 // be cut before it gets there.
 fn split(directory: Directory, request: Request, choices: [Choice]) -> List<Size> {
-  proved require choices.size == directory.links.size
+  proved require choices.size == directory.links.size, request.is_in(directory)
   claim result.size == choices.size
 
   is_open = choices.map(choice => choice == :open)
@@ -97,6 +97,8 @@ fn split(directory: Directory, request: Request, choices: [Choice]) -> List<Size
 
 // The parts that have any of these links.
 fn parts_with(links: [Bool], part_of: [Size]) -> List<Size> {
+  proved require links.size == part_of.size
+
   var parts = Set<Size>()
   for link, is_flagged in links {
     if is_flagged { parts.add(part_of[link]) }
@@ -142,6 +144,10 @@ fn plan_part(
 
 // Some of the plan's links that are enough to cause the loss, with none to spare.
 fn cause_of(directory: Directory, plan: [Bool], loss: Loss) -> List<Bool> {
+  proved require plan.size == directory.links.size
+  proved require loss.user < directory.nodes.size, loss.resource < directory.nodes.size
+  claim result.size == plan.size
+
   var cause = copy plan
   for link, is_removed in plan {
     if not is_removed { continue }

@@ -88,6 +88,8 @@ pub fn route(directory: Directory, removed: [Bool], from: Size, to: Size) -> Lis
 }
 
 fn links_ahead(directory: Directory, node: Size, direction: Direction) -> [Size] {
+  proved require node < directory.nodes.size
+
   match direction {
     :forward => directory.links_from[node]
     :backward => directory.links_to[node]
@@ -95,6 +97,8 @@ fn links_ahead(directory: Directory, node: Size, direction: Direction) -> [Size]
 }
 
 fn far_end(directory: Directory, link: Size, direction: Direction) -> Size {
+  proved require link < directory.links.size
+
   match direction {
     :forward => directory.links[link].to
     :backward => directory.links[link].from

@@ -23,6 +23,10 @@ pub fn describe(directory: Directory, request: Request, plan: [Bool]) -> Text {
 }
 
 fn in_words(directory: Directory, request: Request, explanation: Explanation) -> Text {
+  proved require request.is_in(directory)
+  proved require every removal in explanation.removals { is_known(directory, removal) }
+  proved require are_known(directory, explanation.resources),
+    are_known(directory, explanation.groups)
   claim result == wording.whole(directory, request, explanation)
 
   person = directory.nodes[request.person].label()
@@ -40,6 +44,7 @@ fn in_words(directory: Directory, request: Request, explanation: Explanation) ->
 }
 
 fn steps(directory: Directory, removals: [Removal]) -> Text {
+  proved require every removal in removals { is_known(directory, removal) }
   claim result == wording.steps(directory, removals)
 
   var text = ""
@@ -53,6 +58,7 @@ fn steps(directory: Directory, removals: [Removal]) -> Text {
 }
 
 fn step(directory: Directory, number: Int, removal: Removal) -> Text {
+  proved require is_known(directory, removal)
   claim result == wording.step(directory, number, removal)
 
   link = directory.links[removal.link]
@@ -61,6 +67,7 @@ fn step(directory: Directory, number: Int, removal: Removal) -> Text {
 }
 
 fn chain(directory: Directory, nodes: [Size]) -> Text {
+  proved require are_known(directory, nodes)
   claim result == wording.chain(directory, nodes)
 
   var text = ""
@@ -75,10 +82,21 @@ fn chain(directory: Directory, nodes: [Size]) -> Text {
 }
 
 fn section(directory: Directory, title: Str, nodes: [Size]) -> Text {
+  proved require are_known(directory, nodes)
   claim result == wording.section(directory, title, nodes)
 
   if nodes.is_empty() { return "\n{title}: none\n" }
   var text = "\n{title}:\n"
   for node in nodes { text.add("   {directory.nodes[node].quoted_name()}\n") }
   text
+}
+
+spec fn are_known(directory: Directory, nodes: [Size]) -> Bool {
+  every node in nodes { node < directory.nodes.size }
+}
+
+spec fn is_known(directory: Directory, removal: Removal) -> Bool {
+  removal.link < directory.links.size
+    and are_known(directory, removal.before)
+    and are_known(directory, removal.after)
 }
