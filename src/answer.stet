@@ -30,20 +30,22 @@ spec fn reports_shortest(directory: Directory, request: Request, text: [u8]) -> 
   }
 }
 
-pub fn answer(source: [u8], user: Str, resource: Str) -> Text {
+pub fn answer(take source: List<u8>, user: Str, resource: Str) -> Text {
   claim terminates
-  claim if succeeds { is_answer(source, user, resource, result) }
+  claim if succeeds { is_answer(old source, user, resource, result) }
 
   // Nothing is refused but an invalid export, or a name that isn't in it.
-  claim (fails BadExport) == not any parsed: Export { spells(source, parsed) and parsed.is_valid() }
+  claim (fails BadExport)
+    == not any parsed: Export { spells(old source, parsed) and parsed.is_valid() }
   claim every parsed: Export {
-    if spells(source, parsed) and parsed.is_valid() {
+    if spells(old source, parsed) and parsed.is_valid() {
       succeeds
         == (parsed.users.has(user) and any each in parsed.resources { each.name == resource })
     }
   }
 
   directory = export.read(source)
+  drop(source)
   request = Request {
     person: look_up(directory, Node { kind: :user, name: user }),
     resource: look_up(directory, Node { kind: :resource, name: resource }),

@@ -81,7 +81,8 @@ spec fn has_link(nodes: [Node], links: [Link], member: Node, holder: Node) -> Bo
   }
 }
 
-// Accepts every valid export, and nothing else.
+// Accepts every valid export, and nothing else. Nodes and links are sorted, so that nothing depends
+// on the order of the export.
 pub fn read(source: [u8]) -> Directory {
   claim succeeds == any export: Export { spells(source, export) and export.is_valid() }
   claim every export: Export {
@@ -90,14 +91,6 @@ pub fn read(source: [u8]) -> Directory {
 
   // A misspelled field would hide memberships, so unknown fields are refused.
   export = json.decode_strict<Export>(source) catch e { fail BadExport { message: "{e}" } }
-  directory_of(export)
-}
-
-// Nodes and links are sorted, so that nothing depends on the order of the export.
-fn directory_of(export: Export) -> Directory {
-  claim succeeds == export.is_valid()
-  claim if succeeds { export.describes(result) }
-
   nodes = nodes_in(export)
   var links = links_in(export, nodes)
 
@@ -145,7 +138,8 @@ fn ids_of(nodes: [Node]) -> Map<Node, Size> {
   ids
 }
 
-fn links_in(export: Export, nodes: [Node]) -> List<Link> {
+// Taking the export lets its names be freed as the links are made.
+fn links_in(take export: Export, nodes: [Node]) -> List<Link> {
   proved require every node: Node { nodes.has(node) == export.declares(node) }
   claim succeeds == (nodes.all_distinct(node => node) and export.declares_members())
   claim if succeeds {

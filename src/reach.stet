@@ -6,8 +6,7 @@ import ./directory { Directory }
 pub type Direction = forward | backward
 
 // The nodes that a walk came to, both as a list and as a flag for each node of the directory.
-// For each node of the list, `previous` has the position there of the one that the walk came from.
-pub data Reached { nodes: List<Size>, has: List<Bool>, previous: List<Size> }
+pub data Reached { nodes: List<Size>, has: List<Bool> }
 
 // Finds `start` and every node that a chain joins it to, without using the removed links. No node
 // is visited twice, so a circle of groups costs no more than a line of them.
@@ -24,11 +23,8 @@ pub fn walk(directory: Directory, removed: [Bool], start: Size, direction: Direc
     if result.has[node] { result.nodes.has(node) }
   }
 
-  claim if direction == :forward {
-    is_tree(directory, removed, start, result.nodes, result.previous)
-  }
+  claim if direction == :forward { is_tree(directory, removed, start, result.nodes) }
 
-  var previous: List<Size> = [0]
   var nodes: List<Size> = [start], has = List.filled(directory.nodes.size, false), done = 0
   has[start] = true
   while done < nodes.size {
@@ -38,7 +34,7 @@ pub fn walk(directory: Directory, removed: [Bool], start: Size, direction: Direc
     spec work_left = has.count(is_reached => not is_reached) + nodes.size
     for at, link in links_ahead(directory, node, direction) {
       invariant lists_flagged(nodes, has)
-      invariant if direction == :forward { is_tree(directory, removed, start, nodes, previous) }
+      invariant if direction == :forward { is_tree(directory, removed, start, nodes) }
       invariant every n in nodes { is_joined(directory, removed, start, n, direction) }
       invariant every i in 0..done { is_explored(directory, removed, has, nodes[i], direction) }
       invariant every i in 0..at {
@@ -53,7 +49,6 @@ pub fn walk(directory: Directory, removed: [Bool], start: Size, direction: Direc
         proof joins_next(directory, removed, start, link)
         has[next] = true
         nodes.push(next)
-        previous.push(done)
       }
     }
 
@@ -61,7 +56,7 @@ pub fn walk(directory: Directory, removed: [Bool], start: Size, direction: Direc
   }
 
   proof misses_nothing(directory, removed, has, start, direction)
-  Reached { nodes, has, previous }
+  Reached { nodes, has }
 }
 
 // The nodes of a shortest chain between these two that uses none of the removed links.
@@ -72,19 +67,63 @@ pub fn route(directory: Directory, removed: [Bool], from: Size, to: Size) -> Lis
   claim is_route(directory, removed, result, from, to)
 
   if from == to { return [from] }
-  reached = walk(directory, removed, from, :forward)
-  var at = reached.nodes.find(to) else never
+  order = walk(directory, removed, from, :forward).nodes
+  came_from = first_members(directory, removed, order)
+  var at = order.find(to) else never
   var backward: List<Size> = [to]
   while at > 0 {
-    invariant 0 <= at < reached.nodes.size
-    invariant is_route(directory, removed, backward.reversed(), reached.nodes[at], to)
+    invariant 0 <= at < order.size
+    invariant is_route(directory, removed, backward.reversed(), order[at], to)
     decreases at
 
-    at = reached.previous[at]
-    backward.push(reached.nodes[at])
+    at = came_from[order[at]]
+    backward.push(order[at])
   }
 
   backward.reversed()
+}
+
+// For each node that one of these is linked to, the position of the first that is.
+fn first_members(directory: Directory, removed: [Bool], order: [Size]) -> Map<Size, Size> {
+  proved require removed.size == directory.links.size
+  proved require every node in order { node < directory.nodes.size }
+  claim every node, at in result {
+    at < order.size and is_linked(directory, removed, order[at], node)
+  }
+
+  claim every at, member in order {
+    every node in 0..directory.nodes.size {
+      if is_linked(directory, removed, member, node) { result.has(node) and result[node] <= at }
+    }
+  }
+
+  var first = Map<Size, Size>()
+  for at, member in order {
+    invariant every _, earlier in first { earlier < at }
+
+    for done, link in directory.links_from[member] {
+      invariant every node, earlier in first {
+        earlier <= at and is_linked(directory, removed, order[earlier], node)
+      }
+
+      invariant every earlier in 0..at {
+        every node in 0..directory.nodes.size {
+          if is_linked(directory, removed, order[earlier], node) {
+            first.has(node) and first[node] <= earlier
+          }
+        }
+      }
+
+      invariant every i in 0..done {
+        id = directory.links_from[member][i]
+        removed[id] or first.has(directory.links[id].to)
+      }
+
+      if not removed[link] { _ = first.get_or_insert(directory.links[link].to, at) }
+    }
+  }
+
+  first
 }
 
 fn links_ahead(directory: Directory, node: Size, direction: Direction) -> [Size] {
@@ -119,15 +158,9 @@ pub spec fn is_joined(
 }
 
 // Whether the first node is `start`, and a link leads to each of the rest from an earlier one.
-spec fn is_tree(
-  directory: Directory,
-  removed: [Bool],
-  start: Int,
-  nodes: [Size],
-  previous: [Size],
-) -> Bool {
-  nodes.first() == start and previous.size == nodes.size and every i in 1..nodes.size {
-    previous[i] < i and is_linked(directory, removed, nodes[previous[i]], nodes[i])
+spec fn is_tree(directory: Directory, removed: [Bool], start: Int, nodes: [Size]) -> Bool {
+  nodes.first() == start and every i in 1..nodes.size {
+    any earlier in 0..i { is_linked(directory, removed, nodes[earlier], nodes[i]) }
   }
 }
 
