@@ -97,6 +97,18 @@ test "a field that's misspelled, repeated or missing is refused" {
   expect refusal(`{"users": [], "groups": []}`).contains("resources")
 }
 
+test "a list that's null, a name that isn't text, or a second export is refused" {
+  for group in [`{"name": "A", "users": null}`, `{"name": 1}`, `{"name": "\ud800"}`] {
+    expect refusal(with_lists(groups: group)) != "accepted"
+  }
+
+  expect refusal(office() + office()) != "accepted"
+}
+
+test "a name is the same however its JSON spells it" {
+  expect refusal(with_lists(`"ann", "\u0061nn"`)) == `user "ann" is declared twice`
+}
+
 test "an export that's cut short anywhere is refused" {
   whole = office()
   for size in 0..whole.size { expect refusal(whole.bytes[..size]) != "accepted" }

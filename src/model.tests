@@ -65,6 +65,14 @@ pub fn fault_in(drawing: Str, plan: Str) -> Text? {
   }
 }
 
+// The groups and resources that ann reaches before the plan and not after it, apart from #pay.
+pub fn other_losses(drawing: Str, plan: Str) -> List<Text> {
+  before = arrows_in(drawing)
+  removals = arrows_in(plan)
+  after = chains_from(before.filter(arrow => not removals.has(arrow)), "ann")
+  chains_from(before, "ann").keys().filter(name => name != "#pay" and not after.has(name)).sorted()
+}
+
 test "the model finds each kind of fault" {
   drawing = "ann>A ann>B A>C B>C C>D D>E E>#pay bob>D"
   expect fault_in(drawing, "C>D") is none

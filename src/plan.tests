@@ -1,7 +1,6 @@
-import random
 import ./model { fault_in }
 import ./report
-import ./sketch { arrows_of, id_of, sketch }
+import ./sketch { arrows_of, drawing_of, id_of, sketch, tangle }
 
 // The plan that takes #pay from ann.
 fn plan_for(drawing: Str) -> Text {
@@ -41,8 +40,6 @@ test "a circle is cut where it's left" {
 type Few = Int where 0 <= it < 5
 type Stroke = ann_in(Few) | other_in(Bool, Few) | nested(Few, Few) | granted(Few, Bool)
 
-fn drawing_of(arrows: [Text]) -> Text { Set.of(arrows).keys().join(" ") }
-
 test "matches the model on any small directory" (strokes: List<Stroke>) {
   arrows = strokes.map(stroke => match stroke {
     :ann_in(group) => "ann>G{group}"
@@ -53,30 +50,6 @@ test "matches the model on any small directory" (strokes: List<Stroke>) {
 
   drawing = drawing_of(arrows + ["ann>G0", "G4>#pay"])
   expect fault_in(drawing, plan_for(drawing)) is none
-}
-
-// Uniformly random directories seldom have a plan that's shorter than the person's own memberships.
-// These have funnels that offer one, colleagues who depend on several funnels, and stray links.
-fn tangle(seed: Int) -> Text {
-  var rng = random.new(seed), arrows = List<Text>(), groups = List<Text>()
-  funnels = 2 + rng.below(3)
-  for i in 0..funnels {
-    for j in 0..(2 + rng.below(2)) { arrows.extend(["ann>T{i}{j}", "T{i}{j}>H{i}"]) }
-    arrows.extend(["H{i}>M{i}", "M{i}>G{i}", "G{i}>#pay"])
-    groups.extend(["T{i}0", "H{i}", "M{i}", "G{i}"])
-    if rng.chance(0.3) { arrows.push("M{i}>#wiki") }
-  }
-
-  for user in 0..(1 + rng.below(4)) {
-    for _ in 0..(2 + rng.below(2)) { arrows.push("u{user}>H{rng.below(funnels)}") }
-  }
-
-  for _ in 0..rng.below(4) {
-    arrows.push("{groups[rng.below(groups.size)]}>{groups[rng.below(groups.size)]}")
-  }
-
-  rng.shuffle(edit arrows)
-  drawing_of(arrows)
 }
 
 test "matches the model where removals conflict" {

@@ -1,5 +1,6 @@
 // Lets a test draw a directory in one line, such as "ann>A A>B B>#pay". A name that begins with a
 // capital is a group, one that begins with # is a resource, and any other is a user.
+import random
 import ./directory { Directory, Kind, Link, Node }
 
 pub fn kind_of(name: Str) -> Kind {
@@ -44,4 +45,30 @@ pub fn arrows_of(directory: Directory, flags: [Bool]) -> Text {
   }
 
   arrows.join(" ")
+}
+
+pub fn drawing_of(arrows: [Text]) -> Text { Set.of(arrows).keys().join(" ") }
+
+// Uniformly random directories seldom have a plan that's shorter than the person's own memberships.
+// These have funnels that offer one, colleagues who depend on several funnels, and stray links.
+pub fn tangle(seed: Int) -> Text {
+  var rng = random.new(seed), arrows = List<Text>(), groups = List<Text>()
+  funnels = 2 + rng.below(3)
+  for i in 0..funnels {
+    for j in 0..(2 + rng.below(2)) { arrows.extend(["ann>T{i}{j}", "T{i}{j}>H{i}"]) }
+    arrows.extend(["H{i}>M{i}", "M{i}>G{i}", "G{i}>#pay"])
+    groups.extend(["T{i}0", "H{i}", "M{i}", "G{i}"])
+    if rng.chance(0.3) { arrows.push("M{i}>#wiki") }
+  }
+
+  for user in 0..(1 + rng.below(4)) {
+    for _ in 0..(2 + rng.below(2)) { arrows.push("u{user}>H{rng.below(funnels)}") }
+  }
+
+  for _ in 0..rng.below(4) {
+    arrows.push("{groups[rng.below(groups.size)]}>{groups[rng.below(groups.size)]}")
+  }
+
+  rng.shuffle(edit arrows)
+  drawing_of(arrows)
 }
