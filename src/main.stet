@@ -1,6 +1,7 @@
 // revplan EXPORT USER RESOURCE
 //
 // Prints a plan, and changes nothing.
+must be proved
 must not panic
 
 import cli
@@ -46,7 +47,10 @@ fn main() -> u8 {
 
   claim io.Reader.read_all.calls.size <= 1, io.write_stdout.calls.size <= 1
   claim never uses Stdout except [cli.read, cli.report, io.write_stdout]
-  claim if result == 0 { cli.report called or io.write_stdout returned _ }
+
+  // An answer is always printed, and a script can tell by the exit code whether it all was.
+  claim after run(_) returned _ { io.write_stdout called }
+  claim cli.report called or (result == 0) == (io.write_stdout returned _)
 
   options = cli.read<Options>("revplan") catch e { return cli.report(e) }
   text = run(options) catch e {
