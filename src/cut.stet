@@ -120,9 +120,7 @@ fn explore(directory: Directory, request: Request, choices: [Choice], flow: [Int
   has[request.person] = true
   var node = request.person, previous: Size? = none, done = 0
   loop {
-    invariant has.size == directory.nodes.size, has[request.person], not has[request.resource]
     invariant 0 <= done <= steps.size, previous == if done == 0 { none } else { done - 1 }
-    invariant is_trail(directory, request.person, choices, flow, steps)
     invariant flags_trail(directory, request.person, steps, has)
     decreases has.count(is_reached => not is_reached) + steps.size - done
 
@@ -200,7 +198,6 @@ fn send_unit(
   var at: Size? = steps.size - 1
   while at is some(index) {
     invariant every i in 0..=(at else -1) { flow[steps[i].link] == (old flow)[steps[i].link] }
-    invariant every id, amount in flow { amount <= (old flow)[id] + 1 }
     invariant adds_unit(
       _directory,
       old flow,

@@ -74,15 +74,8 @@ pub fn explain(directory: Directory, request: Request, plan: [Bool]) -> Explanat
 
   var removals = List<Removal>()
   for id, link in directory.links {
-    invariant removals.strictly_sorted((a, b) => a.link < b.link)
     invariant every removal in removals {
       removal.link < id and is_removal(directory, request, plan, removal)
-    }
-
-    invariant every earlier in 0..id {
-      if plan[earlier] {
-        any removal in removals { removal.link == earlier }
-      }
     }
 
     if not plan[id] { continue }

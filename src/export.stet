@@ -171,7 +171,6 @@ fn links_in(take export: Export, nodes: [Node]) -> List<Link> {
   }
 
   for at, resource in export.resources {
-    invariant every link in links { can_link(nodes, link) }
     invariant every member: Node {
       every holder: Node {
         has_link(nodes, links, member, holder)

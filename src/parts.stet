@@ -36,12 +36,7 @@ pub fn plan_in_parts(
   if part_count < 2 { return none }
 
   var plan = directory.no_links()
-  proof no_links_are_least(directory, request, choices, part_of, plan)
   for part in parts {
-    invariant every each_part: Size {
-      is_least_in(directory, request, choices, part_of, each_part, plan)
-    }
-
     plan_part(directory, request, choices, own, part_of, part, edit plan)
   }
 

@@ -57,6 +57,8 @@ fn own_memberships(directory: Directory, request: Request) -> List<Bool> {
 
   leads_there = walk(directory, directory.no_links(), request.resource, :backward).has
   own = directory.links.map(link => link.from == request.person and leads_there[link.to])
+
+  // They end the access and harm nobody, and none can be spared without changing the nesting.
   proof {
     own_memberships_end_access(directory, request, own)
     own_memberships_spare_others(directory, request, own)

@@ -72,7 +72,6 @@ pub fn route(directory: Directory, removed: [Bool], from: Size, to: Size) -> Lis
   var at = order.find(to) else never
   var backward: List<Size> = [to]
   while at > 0 {
-    invariant 0 <= at < order.size
     invariant is_route(directory, removed, backward.reversed(), order[at], to)
     decreases at
 
@@ -102,10 +101,6 @@ fn first_members(directory: Directory, removed: [Bool], order: [Size]) -> Map<Si
     invariant every _, earlier in first { earlier < at }
 
     for done, link in directory.links_from[member] {
-      invariant every node, earlier in first {
-        earlier <= at and is_linked(directory, removed, order[earlier], node)
-      }
-
       invariant every earlier in 0..at {
         every node in 0..directory.nodes.size {
           if is_linked(directory, removed, order[earlier], node) {

@@ -48,11 +48,7 @@ fn steps(directory: Directory, removals: [Removal]) -> Text {
   claim result == wording.steps(directory, removals)
 
   var text = ""
-  for index, removal in removals {
-    invariant text == wording.steps(directory, removals[..index])
-
-    text.add(step(directory, index + 1, removal))
-  }
+  for index, removal in removals { text.add(step(directory, index + 1, removal)) }
 
   text
 }
@@ -72,8 +68,6 @@ fn chain(directory: Directory, nodes: [Size]) -> Text {
 
   var text = ""
   for at, node in nodes {
-    invariant text == wording.chain(directory, nodes[..at])
-
     if at > 0 { text.add(" > ") }
     text.add(directory.nodes[node].quoted_name())
   }

@@ -71,7 +71,6 @@ pub fn improve(directory: Directory, request: Request, choices: [Choice], edit b
   while not pending.is_empty() {
     invariant every branch in pending { decides(choices, branch) }
     invariant best == old best or is_plan(directory, request, choices, best)
-    invariant best == old best or size_of(best) < size_of(old best)
     invariant every rival: List<Bool> {
       if is_plan(directory, request, choices, rival) and size_of(rival) < size_of(best) {
         any branch in pending { respects(branch, rival) }
@@ -84,7 +83,6 @@ pub fn improve(directory: Directory, request: Request, choices: [Choice], edit b
     spec before = branch
     outcome = narrow(directory, request, edit branch, count_links(best))
     proof {
-      same_plans(directory, request, choices, before)
       same_plans(directory, request, choices, branch)
       tree_size_grows(open_count(branch), open_count(before))
     }

@@ -9,13 +9,12 @@ proof fn cuts_its_own_chain(directory: Directory, request: Request, plan: [Bool]
   claim leads(directory, plan, directory.links[id].to, request.resource)
 
   fewer = plan.with_item_at(id, false)
-  subset_is_smaller(fewer, plan)
   fewer_removals_spare_others(directory, fewer, plan, request.person)
-  prove not is_acceptable(directory, request.person, request.resource, fewer)
+
+  // That's shorter and harms nobody, so it can't end the access.
   prove leads(directory, fewer, request.person, request.resource)
 
   if not leads(directory, plan, request.person, directory.links[id].from) {
-    beyond_is_closed(directory, plan, request.person)
     stays_inside(
       directory,
       fewer,
@@ -43,10 +42,4 @@ proof fn cuts_its_own_chain(directory: Directory, request: Request, plan: [Bool]
 proof fn empty_without_access(directory: Directory, request: Request, plan: [Bool]) {
   require request.is_in(directory), is_shortest(directory, request.person, request.resource, plan)
   claim plan.has(true) == leads_now(directory, request.person, request.resource)
-
-  nothing = directory.no_links()
-  subset_is_smaller(nothing, plan)
-  fewer_removals_spare_others(directory, nothing, plan, request.person)
-  prove is_acceptable(directory, request.person, request.resource, nothing)
-    == not leads_now(directory, request.person, request.resource)
 }

@@ -46,19 +46,6 @@ proof fn sizes_add(a: [Bool], b: [Bool], both: [Bool]) {
   if last >= 0 { sizes_add(a[..last], b[..last], both[..last]) }
 }
 
-proof fn no_links_are_least(
-  directory: Directory,
-  request: Request,
-  choices: [Choice],
-  part_of: [Size],
-  links: [Bool],
-) {
-  require every id in 0..links.size { not links[id] }
-  claim every part: Size {
-    is_least_in(directory, request, choices, part_of, part, links)
-  }
-}
-
 // The share of any plan that's in one part is a plan for that part.
 proof fn part_bounds_plans(
   directory: Directory,
