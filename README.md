@@ -63,24 +63,53 @@ so two kinds of contrived directory are slow:
 
 ## What's proved
 
-These hold for every directory, once it has been read, with chains of any length and any circles.
-The terms are defined in src/rules.stet and src/chains.stet, and the claims are on `shortest_plan`
-and `lost_by`.
+The proofs run from the bytes of the export to the text that's printed. They hold for every export,
+with chains of any length and any circles. `is_answer` in src/answer.stet joins them into one claim.
 
-- The plan removes only memberships, and afterward no chain leads from the user to the resource.
+**Reading** (src/export.stet)
+- An export is accepted just when it's JSON of the right shape, declares no name twice, and lists no
+  member that it doesn't declare.
+- The directory that's searched has exactly the export's users, groups, resources, memberships and
+  grants, each of them once.
+- The plan is for the user and the resource of exactly the given names. A valid export that has both
+  is never refused.
+
+**The plan** (src/plan.stet, in the terms of src/rules.stet and src/chains.stet)
+- It removes only memberships, and afterward no chain leads from the user to the resource.
 - With all the removals applied together, every other user reaches exactly the resources that they
   did before.
 - No plan that does both is shorter.
-- The search always ends, though nothing is proved about how soon.
-- The resources and groups that are worked out as the user's losses are exactly those that the user
-  reached before and doesn't afterward.
+- If a plan of just the user's own memberships is as short, it's the one that's chosen.
+
+**The report** (src/explain.stet, and src/wording.stet for its text)
+- It lists each of the plan's removals once, and no others. It says "Nothing to remove" just when the
+  user has no access.
+- Each removal comes with a real chain from the user to the resource, which it cuts and no other
+  removal does.
+- The losses that it lists are exactly the other resources, and the groups, that the user reached
+  before and doesn't afterward.
+- A printed name never holds a line feed, an escape code or any other byte below a space.
+
+**The command** (src/main.stet)
+- Apart from its help, it prints nothing on standard output but that report, once. For a command line
+  that asks for a plan, it exits with 0 just when the whole report was written.
+- It never panics: no index is out of range, no number overflows and no recursion is too deep.
+- Working out the answer always ends.
+
+**Where the proofs stop.** They say nothing about how long the search takes, or about running out of
+memory. They rely on the claims of Stet's libraries, such as its JSON reader, and on the operating
+system. The format is defined by the types in src/export.stet, and the report's words by
+src/wording.stet, so a mistake in those would be in the claims too. The claims about text suppose that
+the library's `Int.hex` returns.
 
 ## What's only tested
 
-- Reading the export, looking up the two names, printing the plan and the losses, the example chains
-  and the rule for ties.
-- That it doesn't crash. Indexes and arithmetic are checked at run time, so a bug there would stop
-  the program without a plan.
+- That those types and words are the ones that this page shows.
+- Parsing the command line, choosing the file or standard input, the error messages, and which of the
+  codes 1, 2 and 3 goes with each.
+- That the order of the export never affects the output.
+- That two different names are never printed alike, and that the other characters which are unsafe
+  for a terminal, such as direction marks, are escaped.
 
-The tests also compare plans with a slow model's on generated directories, and carry out the built
-program's plans on large ones.
+The tests also compare printed plans and losses with a slow model's on generated exports, and carry
+out the built program's plans on large ones.
