@@ -50,7 +50,7 @@ fn main() -> u8 {
 
   // An answer is always printed, and a script can tell by the exit code whether it all was.
   claim after run(_) returned _ { io.write_stdout called }
-  claim cli.report called or (result == 0) == (io.write_stdout returned _)
+  claim if cli.read returned _ { (result == 0) == (io.write_stdout returned _) }
 
   options = cli.read<Options>("revplan") catch e { return cli.report(e) }
   text = run(options) catch e {
