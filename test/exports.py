@@ -1,0 +1,79 @@
+"""Lets a script build an export, run the built program on it, and carry out its plan."""
+import json
+import os
+import re
+import subprocess
+import time
+
+
+class Export:
+    """A directory in which ann is to lose pay."""
+
+    def __init__(self):
+        self.groups = {}
+        self.resources = {}
+
+    def group(self, name):
+        return self.groups.setdefault(name, {"users": set(), "subgroups": set()})
+
+    def join(self, user, group):
+        self.group(group)["users"].add(user)
+
+    def nest(self, *groups):
+        for inner, outer in zip(groups, groups[1:]):
+            self.group(inner)
+            self.group(outer)["subgroups"].add(inner)
+
+    def grant(self, group, resource):
+        self.group(group)
+        self.resources.setdefault(resource, set()).add(group)
+
+    def funnel(self, name, into):
+        """Gives ann two ways into a group that's nested in `into`."""
+        for way in (name + "a", name + "b"):
+            self.join("ann", way)
+            self.nest(way, name, into)
+
+    def to_json(self):
+        return json.dumps({
+            "users": list(set().union(*(group["users"] for group in self.groups.values()))),
+            "groups": [{"name": name, **group} for name, group in self.groups.items()],
+            "resources": [{"name": r, "granted_to": to} for r, to in self.resources.items()],
+        }, default=list)
+
+    def access(self):
+        """Each user's resources as bits, with pay as the lowest."""
+        bits = dict.fromkeys(self.groups, 0)
+        for bit, resource in enumerate(sorted(self.resources, key=lambda name: name != "pay")):
+            for group in self.resources[resource]:
+                bits[group] |= 1 << bit
+        pending = list(self.groups)
+        while pending:
+            outer = pending.pop()
+            for inner in self.groups[outer]["subgroups"]:
+                if bits[outer] & ~bits[inner]:
+                    bits[inner] |= bits[outer]
+                    pending.append(inner)
+        access = {}
+        for name, group in self.groups.items():
+            for user in group["users"]:
+                access[user] = access.get(user, 0) | bits[name]
+        return access
+
+
+def check(title, export, shortest):
+    with open("export.json", "w") as file:
+        file.write(export.to_json())
+    started = time.monotonic()
+    printed = subprocess.run([os.environ["PROGRAM"], "export.json", "ann", "pay"],
+                             check=True, stdout=subprocess.PIPE, text=True, timeout=300).stdout
+    print(f"{title}: {time.monotonic() - started:.2f} s", flush=True)
+
+    removals = re.findall(r'^\d+\. Remove (user|group) "(.*)" from group "(.*)"$', printed, re.M)
+    assert len(removals) == shortest, f"{title}: {len(removals)} removals, not {shortest}"
+    before = export.access()
+    for kind, member, group in removals:
+        export.groups[group]["users" if kind == "user" else "subgroups"].remove(member)
+    after = export.access()
+    assert before.pop("ann") & 1 and not after.pop("ann", 0) & 1, f"{title}: access didn't end"
+    assert before == after, f"{title}: someone else's access changed"
