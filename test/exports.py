@@ -1,6 +1,7 @@
 """Lets a script build an export, run the built program on it, and carry out its plan."""
 import json
 import os
+import random
 import re
 import subprocess
 import time
@@ -61,12 +62,34 @@ class Export:
         return access
 
 
-def check(title, export, shortest):
+def hierarchy(seed, own):
+    """5,000 users who are each in 5 of 2,000 groups, drawn at random and not built to be easy.
+
+    A third of the groups are nested in two others, and a tenth are granted something. The top group
+    is granted pay, and ann is in about `own` groups.
+    """
+    export, rng, groups = Export(), random.Random(seed), 2_000
+    for group in range(1, groups):
+        for _ in range(rng.choice([1, 1, 2])):
+            export.nest(f"g{group}", f"g{rng.randrange(max(1, group // 2))}")
+    for user in range(5_000):
+        for _ in range(5):
+            export.join(f"u{user}", f"g{rng.randrange(groups)}")
+    for _ in range(own):
+        export.join("ann", f"g{rng.randrange(groups // 2, groups)}")
+    for resource in range(groups // 10):
+        export.grant(f"g{rng.randrange(groups)}", f"r{resource}")
+    export.grant("g0", "pay")
+    export.grant("g3", "pay")
+    return export
+
+
+def check(title, export, shortest, seconds=300):
     with open("export.json", "w") as file:
         file.write(export.to_json())
     started = time.monotonic()
     printed = subprocess.run([os.environ["PROGRAM"], "export.json", "ann", "pay"],
-                             check=True, stdout=subprocess.PIPE, text=True, timeout=300).stdout
+                             check=True, stdout=subprocess.PIPE, text=True, timeout=seconds).stdout
     print(f"{title}: {time.monotonic() - started:.2f} s", flush=True)
 
     removals = re.findall(r'^\d+\. Remove (user|group) "(.*)" from group "(.*)"$', printed, re.M)
