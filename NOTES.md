@@ -3,6 +3,7 @@
 ## Open questions about the spec
 - **Is being in a group "access"?** Here it isn't: access means resources. So a plan may take a group out of another even though other people then drop out of the outer group, as long as each of them still reaches every resource that they did. If a group matters in itself, as a mailing list does, list it as a resource that's granted to that group.
 - **Should the person's other losses count?** Here they don't. The spec asks for the fewest removals, so those losses are reported and not minimized, even between plans of equal length.
+- **What should happen when the shortest plan takes too long to find?** Here the search goes on, silently, for as long as it takes, since the spec allows no longer plan. README.md says when that happens. The alternative is a time limit, after which it prints the best plan so far and says that a shorter one may exist. That plan would still end the access and harm nobody.
 
 ## Rules that must always hold
 1. Once the plan is carried out, the person can't reach the resource by any chain.

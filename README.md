@@ -49,17 +49,22 @@ exactly once, and an unknown field is refused.
 ## How it searches
 
 A maximum flow gives the fewest removals that would cut every chain (src/cut.stet). If those would
-cost someone else an access (src/loss.stet), the search tries the membership that's to blame both
-ways (src/search.stet). Unrelated conflicts are settled separately (src/parts.stet).
+cost someone else an access (src/loss.stet), the search tries a membership that's to blame both ways,
+starting with those that have the most members behind them (src/search.stet). Conflicts are settled
+separately where the user's chains to them share no membership that could be removed (src/parts.stet).
 
-With 100,000 users and a million memberships, an ordinary request takes 1 to 3 seconds and 100 MB,
-and one that needs 130 removals takes 10 to 30 seconds. The search is exact and has no time limit,
-so two kinds of contrived directory are slow:
+With 100,000 users and a million memberships, a request for someone in 10 groups takes 1 to 3 seconds
+and 100 MB, and one that needs 130 removals takes about 30 seconds. But the problem is NP-hard, and
+the search is exact and has no time limit, so it can run for longer than anyone would wait:
 
-- Dozens of removals that all conflict with each other take exponential time. A ring of 30 takes
-  under 10 seconds, and one of 36 over a minute.
+- **Time grows exponentially when dozens of the user's memberships lead to the resource,** and other
+  people have it by the same groups. In random hierarchies of 5,000 users and 2,000 groups, 70 such
+  memberships take 1 to 50 seconds. With 100, some take 3 seconds, and nearly half over two minutes.
+- A small directory can be slow too. A ring of 30 removals that each conflict with the next takes
+  about 10 seconds, and one of 36 two minutes. Separate conflicts multiply as well, if their chains
+  meet in a group that has two ways on to the resource: 14 take 7 seconds, and each one doubles that.
 - Nesting that's thousands deep, and that someone else needs all of, takes quadratic time. A depth of
-  5,000 takes 2 seconds, and 20,000 under a minute.
+  5,000 takes 3 seconds, and 20,000 about a minute.
 
 ## What's proved
 

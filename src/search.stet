@@ -164,8 +164,8 @@ fn keep_needed_links(
   has_kept
 }
 
-// Puts the cut's open links back one by one, and returns the one that undoes the loss. If none
-// does, the links that are removed already are enough to cause it.
+// Puts the cut's open links back one by one, widest first, and returns the one that undoes the
+// loss. If none does, the links that are removed already are enough to cause it.
 fn link_to_blame(
   directory: Directory,
   _request: Request,
@@ -181,17 +181,39 @@ fn link_to_blame(
     none => every rival: List<Bool> { not is_plan(directory, _request, choices, rival) }
   }
 
+  suspects = widest_first(directory, choices, cut)
   var removed = copy cut
-  for link, is_in_cut in cut {
-    invariant every id, choice in choices {
-      removed[id] == if id < link { choice == :removed } else { cut[id] }
-    }
+  for at, link in suspects {
+    invariant every id in 0..cut.size { removed[id] == (cut[id] and not suspects[..at].has(id)) }
 
-    if not is_in_cut or choices[link] != :open { continue }
     removed[link] = false
     if walk(directory, removed, loss.user, :forward).has[loss.resource] { return link }
   }
 
   proof no_plan_includes(directory, _request, choices, removed, loss)
   none
+}
+
+// The cut's open links, ordered by how many users and groups are behind each. Deciding about a wide
+// link settles much either way: keeping it lengthens the cut, and removing it leaves many people
+// who need the other links.
+fn widest_first(directory: Directory, choices: [Choice], cut: [Bool]) -> List<Size> {
+  proved require choices.size == directory.links.size, cut.size == choices.size
+  claim terminates
+  claim every link in result { link < cut.size and choices[link] == :open }
+  claim every link in 0..cut.size {
+    if cut[link] and choices[link] == :open { result.has(link) }
+  }
+
+  var links = List<Size>()
+  for link, is_in_cut in cut {
+    if is_in_cut and choices[link] == :open { links.push(link) }
+  }
+
+  var ranked = links.map(link => {
+    (-walk(directory, cut, directory.links[link].from, :backward).nodes.size, link)
+  })
+
+  ranked.sort()
+  ranked.map(((_, link)) => link)
 }
