@@ -78,6 +78,16 @@ test "a name can't forge a line of the plan" with scenarios {
   })
 }
 
+test "a group can't pass for another by a character that doesn't show" with scenarios {
+  source = `{"users": ["a"], "groups": [{"name": "Finance", "users": ["a"]},`
+    + `{"name": "Finance\u200b", "users": ["a"]}],`
+    + `"resources": [{"name": "r", "granted_to": ["Finance\u200b"]}]}`
+  with_tool(() => {
+    printed = run_command("- a r", input: source).stdout
+    expect printed.contains(`1. Remove user "a" from group "Finance\u200b"`)
+  })
+}
+
 test "a plan that can't be printed exits with 3" with scenarios {
   with_tool(() => {
     process = start_command("office.json ann payroll")
