@@ -113,8 +113,9 @@ the library's `Int.hex` returns.
 - Parsing the command line, choosing the file or standard input, the error messages, and which of the
   codes 1, 2 and 3 goes with each.
 - That the order of the export never affects the output.
-- That two different names are never printed alike, and that the other characters which are unsafe
-  for a terminal, such as direction marks, are escaped.
+- That a printed name reads back as that name in JSON, and that the other characters which are unsafe
+  for a terminal or don't show, such as direction marks and zero-width spaces, are escaped. Letters
+  that only look alike, such as a Latin and a Cyrillic "a", are printed as they are.
 
 The tests also compare printed plans and losses with a slow model's on generated exports, and carry
 out the built program's plans on large ones.

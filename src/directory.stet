@@ -1,5 +1,6 @@
 // A directory as one graph. Users, groups and resources are its nodes, and memberships and grants
 // are its links. A user has access to a resource if a chain of links leads from one to the other.
+import unicode
 import ./wording
 
 pub type Kind = user | group | resource
@@ -81,8 +82,8 @@ pub fn Node.label(self) -> Text {
   "{@kind.name} {@quoted_name()}"
 }
 
-// Names come from other people, so they're escaped: one can't pass for another line of a plan, or
-// drive the terminal.
+// Names come from other people, so they're escaped as in JSON: one can't pass for another line of a
+// plan, drive the terminal, or differ from another name by a character that doesn't show.
 pub fn Node.quoted_name(self) -> Text {
   claim result == wording.quoted(@name)
 
@@ -90,16 +91,22 @@ pub fn Node.quoted_name(self) -> Text {
   claim every byte in result.bytes { byte >= ' ' }
 
   var quoted = "\""
-  for char in @name.chars {
-    if char.is_unsafe_to_print() {
-      quoted.add("\\u{Int(char).hex(4)}")
-    } else {
-      if char is '"' | '\\' { quoted.push('\\') }
-      quoted.push_char(char)
-    }
-  }
-
+  for char in @name.chars { quoted.add(escaped(char)) }
   quoted + "\""
+}
+
+fn escaped(char: Char) -> Text {
+  claim result == wording.escaped(char)
+  claim every byte in result.bytes { byte >= ' ' }
+
+  if char is '"' | '\\' { return "\\{char}" }
+  is_hidden = not unicode.is_printable(char) or unicode.is_default_ignorable(char)
+  if not is_hidden and not char.is_unsafe_to_print() { return "{char}" }
+  if Int(char) <= 0xffff { return "\\u{Int(char).hex(4)}" }
+
+  // An escape has four digits, so a character that needs more takes two, as a surrogate pair.
+  rest = Int(char) - 0x10000
+  "\\u{(0xd800 + rest / 0x400).hex(4)}\\u{(0xdc00 + rest % 0x400).hex(4)}"
 }
 
 expect Node { kind: :group, name: "Zoë's team" }.label() == `group "Zoë's team"`

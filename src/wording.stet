@@ -1,4 +1,5 @@
 // Exactly what's printed for a plan. None of this is in the built program.
+import unicode
 import ./cut { Request }
 import ./directory { Directory, Node }
 import ./explain { Explanation, Removal }
@@ -74,7 +75,12 @@ pub spec fn quoted(name: Str) -> [u8] {
   "\"" + name.char_list().flat_map(char => escaped(char)) + "\""
 }
 
-spec fn escaped(char: Char) -> [u8] {
-  if char.is_unsafe_to_print() { return "\\u" + Int(char).hex(4) }
-  if char is '"' | '\\' { "\\{char}" } else { "{char}" }
+pub spec fn escaped(char: Char) -> [u8] {
+  opaque
+  if char is '"' | '\\' { return "\\{char}" }
+  shows = unicode.is_printable(char) and not unicode.is_default_ignorable(char)
+  if shows and not char.is_unsafe_to_print() { return "{char}" }
+  code = Int(char)
+  if code < 0x10000 { return "\\u" + code.hex(4) }
+  "\\u" + (0xd7c0 + code / 0x400).hex(4) + "\\u" + (0xdc00 + code % 0x400).hex(4)
 }
