@@ -98,6 +98,7 @@ with chains of any length and any circles. `is_answer` in src/answer.stet joins 
 **The command** (src/main.stet)
 - Apart from its help, it prints nothing on standard output but that report, once. For a command line
   that asks for a plan, it exits with 0 just when the whole report was written.
+- It answers every such command line, unless the export can't be read, is invalid or lacks a name.
 - It never panics: no index is out of range, no number overflows and no recursion is too deep.
 - Working out the answer always ends.
 

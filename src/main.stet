@@ -27,6 +27,12 @@ fn run(options: Options) -> Text {
     }
   }
 
+  // It only fails if the export can't be read, or `answer` refuses it.
+  claim fails == (io.reader_or_stdin failed _ or io.Reader.read_all failed _ or answer failed _)
+  claim before answer(source, user, resource) {
+    io.Reader.read_all returned source and user == options.user and resource == options.resource
+  }
+
   input = io.reader_or_stdin(options.export.path())
   answer(input.read_all(), options.user, options.resource)
 }
@@ -48,7 +54,10 @@ fn main() -> u8 {
   claim io.Reader.read_all.calls.size <= 1, io.write_stdout.calls.size <= 1
   claim never uses Stdout except [cli.read, cli.report, io.write_stdout]
 
-  // An answer is always printed, and a script can tell by the exit code whether it all was.
+  // No request is skipped, an answer is always printed, and a script can tell by the exit code
+  // whether it all was.
+  claim cli.read called
+  claim after cli.read<Options>(_, _, _, _, _) returned options { run(options) called }
   claim after run(_) returned _ { io.write_stdout called }
   claim if cli.read returned _ { (result == 0) == (io.write_stdout returned _) }
 
