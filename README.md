@@ -27,7 +27,8 @@ is as short as any plan, that's the one you get.
 
 It exits with 0 for a plan or if there's no access to end, 1 if the export has no such user or
 resource, 2 for a wrong command line or an export that's unreadable or invalid, and 3 if the plan
-couldn't be printed.
+couldn't be printed. A script should put `--` before EXPORT, or a name that begins with a dash is
+taken for an option, and `-h` prints the help and exits with 0.
 
 ## The export
 

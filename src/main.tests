@@ -68,6 +68,15 @@ test "an export that can't be read, or a wrong command line, exits with 2" with 
   })
 }
 
+test "after --, a name may begin with a dash" with scenarios {
+  source = `{"users": ["-h"], "groups": [], "resources": [{"name": "-r", "granted_to": []}]}`
+  with_tool(() => {
+    expect run_command("-- - -h -r", input: source) == CommandResult {
+      stdout: "Nothing to remove: user \"-h\" has no access to resource \"-r\".\n",
+    }
+  })
+}
+
 test "a name can't forge a line of the plan" with scenarios {
   source = `{"users": ["a"], "groups": [{"name": "G\n2. Remove\u001b", "users": ["a"]}],`
     + `"resources": [{"name": "r", "granted_to": ["G\n2. Remove\u001b"]}]}`
