@@ -50,13 +50,15 @@ exactly once, and an unknown field is refused.
 ## How it searches
 
 A maximum flow gives the fewest removals that would cut every chain (src/cut.stet). If those would
-cost someone else an access (src/loss.stet), the search tries a membership that's to blame both ways,
-starting with those that have the most members behind them (src/search.stet). Conflicts are settled
-separately where the user's chains to them share no membership that could be removed (src/parts.stet).
+cost someone else an access (src/loss.stet), the search tries a membership that's to blame both
+ways, starting with those that have the most members behind them (src/search.stet). Conflicts are
+settled separately where the user's chains to them share no membership that could be removed
+(src/parts.stet).
 
-With 100,000 users and a million memberships, a request for someone in 10 groups takes 1 to 3 seconds
-and 100 MB, and one that needs 130 removals takes about 30 seconds. But the problem is NP-hard, and
-the search is exact and has no time limit, so it can run for longer than anyone would wait:
+With 100,000 users and a million memberships, a request for someone in 10 groups takes 1 to 3
+seconds and 100 MB, and one that needs 130 removals takes about 30 seconds. But the problem is NP-
+hard, and the search is exact and has no time limit, so it can run for longer than anyone would
+wait:
 
 - **Time grows exponentially when dozens of the user's memberships lead to the resource,** and other
   people have it by the same groups. In random hierarchies of 5,000 users and 2,000 groups, 70 such

@@ -181,11 +181,8 @@ fn link_to_blame(
     none => every rival: List<Bool> { not is_plan(directory, _request, choices, rival) }
   }
 
-  suspects = widest_first(directory, choices, cut)
   var removed = copy cut
-  for at, link in suspects {
-    invariant every id in 0..cut.size { removed[id] == (cut[id] and not suspects[..at].has(id)) }
-
+  for link in widest_first(directory, choices, cut) {
     removed[link] = false
     if walk(directory, removed, loss.user, :forward).has[loss.resource] { return link }
   }
@@ -210,6 +207,7 @@ fn widest_first(directory: Directory, choices: [Choice], cut: [Bool]) -> List<Si
     if is_in_cut and choices[link] == :open { links.push(link) }
   }
 
+  // Widths are negated, so that the widest sorts first.
   var ranked = links.map(link => {
     (-walk(directory, cut, directory.links[link].from, :backward).nodes.size, link)
   })
