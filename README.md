@@ -56,8 +56,8 @@ settled separately where the user's chains to them share no membership that coul
 (src/parts.stet).
 
 With 100,000 users and a million memberships, a request for someone in 10 groups takes 1 to 3
-seconds and 100 MB, and one that needs 130 removals takes about 30 seconds. But the problem is NP-
-hard, and the search is exact and has no time limit, so it can run for longer than anyone would
+seconds and 100 MB, and one that needs 130 removals takes about 30 seconds. But the problem is
+NP-hard, and the search is exact and has no time limit, so it can run for longer than anyone would
 wait:
 
 - **Time grows exponentially when dozens of the user's memberships lead to the resource,** and other
