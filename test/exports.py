@@ -84,19 +84,88 @@ def hierarchy(seed, own):
     return export
 
 
-def check(title, export, shortest, seconds=300):
+def company():
+    """100,000 users, a million memberships, and 20,000 groups with circles among them."""
+    export, rng = Export(), random.Random(1)
+    for group in range(1, 20_000):
+        export.nest(f"g{group}", f"g{group // 8}")
+    for _ in range(2_000):
+        export.nest(f"g{rng.randrange(20_000)}", f"g{rng.randrange(20_000)}")
+    for _ in range(50):
+        group = rng.randrange(20_000)
+        export.nest(f"g{group // 64}", f"g{group}")
+    for user in range(100_000):
+        for _ in range(10):
+            export.join(f"u{user}", f"g{rng.randrange(20_000)}")
+    for resource in range(5_000):
+        export.grant(f"g{rng.randrange(20_000)}", f"r{resource}")
+
+    # Ann is in 100 busy groups. Each has a colleague who's in no other, so none can be cut off.
+    export.grant("g0", "pay")
+    for group in range(10_000, 10_100):
+        export.join("ann", f"g{group}")
+        export.join(f"loner{group}", f"g{group}")
+
+    # She also has 20 funnels, in pairs of which a colleague needs one.
+    for funnel in range(20):
+        export.funnel(f"f{funnel}", "g0")
+        export.join(f"colleague{funnel // 2}", f"f{funnel}")
+    return export
+
+
+def circle(size):
+    """Every link on the way around would be a shorter plan, but bob needs each of them."""
+    export = Export()
+    export.nest(*(f"g{group}" for group in range(size)), "g0")
+    export.funnel("f", "g0")
+    export.join("bob", "f")
+    export.grant(f"g{size - 1}", "pay")
+    return export
+
+
+def many_memberships(count):
+    export = Export()
+    for group in range(count):
+        export.join("ann", f"g{group}")
+        export.grant(f"g{group}", "pay")
+    return export
+
+
+def ring_of_conflicts(size):
+    """Each colleague needs one of two neighboring funnels, so no part can be planned alone."""
+    export = Export()
+    export.grant("finance", "pay")
+    for funnel in range(size):
+        export.funnel(f"f{funnel}", "finance")
+        export.join(f"u{funnel}", f"f{funnel}")
+        export.join(f"u{funnel}", f"f{(funnel + 1) % size}")
+    return export
+
+
+def run(title, export, options=(), seconds=300):
     with open("export.json", "w") as file:
         file.write(export.to_json())
     started = time.monotonic()
-    printed = subprocess.run([os.environ["PROGRAM"], "export.json", "ann", "pay"],
-                             check=True, stdout=subprocess.PIPE, text=True, timeout=seconds).stdout
+    ran = subprocess.run([os.environ["PROGRAM"], *options, "export.json", "ann", "pay"],
+                         capture_output=True, text=True, timeout=seconds)
     print(f"{title}: {time.monotonic() - started:.2f} s", flush=True)
+    return ran
 
+
+def carry_out(title, export, printed):
+    """Makes the printed removals, checks what they do to everyone's access, and counts them."""
     removals = re.findall(r'^\d+\. Remove (user|group) "(.*)" from group "(.*)"$', printed, re.M)
-    assert len(removals) == shortest, f"{title}: {len(removals)} removals, not {shortest}"
     before = export.access()
     for kind, member, group in removals:
         export.groups[group]["users" if kind == "user" else "subgroups"].remove(member)
     after = export.access()
     assert before.pop("ann") & 1 and not after.pop("ann", 0) & 1, f"{title}: access didn't end"
     assert before == after, f"{title}: someone else's access changed"
+    return len(removals)
+
+
+def check(title, export, shortest, seconds=300):
+    ran = run(title, export, seconds=seconds)
+    assert ran.returncode == 0, f"{title}: exit code {ran.returncode}: {ran.stderr}"
+    count = carry_out(title, export, ran.stdout)
+    assert count == shortest, f"{title}: {count} removals, not {shortest}"
