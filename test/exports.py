@@ -42,8 +42,8 @@ class Export:
             "resources": [{"name": r, "granted_to": to} for r, to in self.resources.items()],
         }, default=list)
 
-    def access(self):
-        """Each user's resources as bits, with pay as the lowest."""
+    def group_access(self):
+        """Each group's resources as bits, with pay as the lowest."""
         bits = dict.fromkeys(self.groups, 0)
         for bit, resource in enumerate(sorted(self.resources, key=lambda name: name != "pay")):
             for group in self.resources[resource]:
@@ -55,7 +55,16 @@ class Export:
                 if bits[outer] & ~bits[inner]:
                     bits[inner] |= bits[outer]
                     pending.append(inner)
-        access = {}
+        return bits
+
+    def own_count(self):
+        """How many of ann's own memberships lead to pay."""
+        bits = self.group_access()
+        return sum(bits[name] & 1 for name, group in self.groups.items() if "ann" in group["users"])
+
+    def access(self):
+        """Each user's resources, in the same form."""
+        bits, access = self.group_access(), {}
         for name, group in self.groups.items():
             for user in group["users"]:
                 access[user] = access.get(user, 0) | bits[name]
@@ -169,3 +178,15 @@ def check(title, export, shortest, seconds=300):
     assert ran.returncode == 0, f"{title}: exit code {ran.returncode}: {ran.stderr}"
     count = carry_out(title, export, ran.stdout)
     assert count == shortest, f"{title}: {count} removals, not {shortest}"
+
+
+def check_limited(title, export, limit):
+    """With a time limit, a safe plan has to come within two seconds more. Returns its length."""
+    own = export.own_count()
+    ran = run(title, export, ["--time-limit", str(limit)], seconds=limit + 2)
+    assert ran.returncode in (0, 4) and not ran.stderr, f"{title}: {ran.returncode}: {ran.stderr}"
+    says_so = ran.stdout.endswith("have.\nThe time limit ran out, so a shorter plan may exist.\n")
+    assert says_so == (ran.returncode == 4), f"{title}: the last line and the exit code disagree"
+    count = carry_out(title, export, ran.stdout)
+    assert count <= own, f"{title}: {count} removals, but her own {own} would do"
+    return count
