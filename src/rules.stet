@@ -41,6 +41,15 @@ pub spec fn is_shortest(directory: Directory, person: Int, resource: Int, plan: 
   }
 }
 
+// Whether each removal cuts a chain to the resource that no other removal does.
+pub spec fn needs_each(directory: Directory, person: Int, resource: Int, plan: [Bool]) -> Bool {
+  plan.size == directory.links.size and every id, link in directory.links {
+    if plan[id] {
+      leads(directory, plan, person, link.from) and leads(directory, plan, link.to, resource)
+    }
+  }
+}
+
 // Whether the plan only takes the person out of groups, and leaves their nesting alone.
 pub spec fn is_only_own(directory: Directory, person: Int, plan: [Bool]) -> Bool {
   plan.size == directory.links.size and every id, link in directory.links {
