@@ -1,38 +1,41 @@
 // All that the command works out, from the bytes of an export to the text of a plan.
 import ./cut { Request }
+import ./deadline { Deadline }
 import ./directory { Directory, Node }
 import ./export { BadExport, Export, spells }
-import ./plan { shortest_plan }
+import ./plan { Plan, best_plan }
 import ./report { reports }
-import ./rules { is_shortest, prefers_own }
 
 pub data NotInExport { node: Node }
 
-// Whether the text reports a shortest plan for these two names, in the directory that `source` has.
-pub spec fn is_answer(source: [u8], user: Str, resource: Str, text: [u8]) -> Bool {
+pub data Answer { text: Text, is_shortest: Bool }
+
+// Whether it reports a right plan for these two names, in the directory that `source` has.
+pub spec fn is_answer(source: [u8], user: Str, resource: Str, given: Answer) -> Bool {
   any parsed: Export {
     spells(source, parsed) and parsed.is_valid() and any directory: Directory {
       parsed.describes(directory) and any request: Request {
         request.is_in(directory)
           and directory.nodes[request.person].name == user
           and directory.nodes[request.resource].name == resource
-          and reports_shortest(directory, request, text)
+          and reports_right_plan(directory, request, given)
       }
     }
   }
 }
 
-spec fn reports_shortest(directory: Directory, request: Request, text: [u8]) -> Bool {
-  any plan: List<Bool> {
-    is_shortest(directory, request.person, request.resource, plan)
-      and prefers_own(directory, request.person, request.resource, plan)
-      and reports(directory, request, plan, text)
+spec fn reports_right_plan(directory: Directory, request: Request, given: Answer) -> Bool {
+  any plan: Plan {
+    plan.is_right(directory, request)
+      and plan.is_shortest == given.is_shortest
+      and reports(directory, request, plan, given.text)
   }
 }
 
-pub fn answer(take source: List<u8>, user: Str, resource: Str) -> Text {
+pub fn answer(take source: List<u8>, user: Str, resource: Str) -> Answer {
   claim terminates
   claim if succeeds { is_answer(old source, user, resource, result) }
+  claim if succeeds { result.is_shortest == (Deadline.check never failed) }
 
   // Nothing is refused but an invalid export, or a name that isn't in it.
   claim (fails BadExport)
@@ -51,7 +54,8 @@ pub fn answer(take source: List<u8>, user: Str, resource: Str) -> Text {
     resource: look_up(directory, Node { kind: :resource, name: resource }),
   }
 
-  report.describe(directory, request, shortest_plan(directory, request))
+  plan = best_plan(directory, request)
+  Answer { text: report.describe(directory, request, plan), is_shortest: plan.is_shortest }
 }
 
 fn look_up(directory: Directory, node: Node) -> Size {

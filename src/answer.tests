@@ -31,7 +31,7 @@ fn json_of(drawing: Str) -> Text {
 
 test "the printed removals and losses match the model, from the export's text" {
   drawing = tangle(each(0..100))
-  printed = answer(json_of(drawing).into_bytes(), "ann", "#pay").replace("\"", "")
+  printed = answer(json_of(drawing).into_bytes(), "ann", "#pay").text.replace("\"", "")
 
   var removals = List<Text>(), losses = List<Text>(), heading: Kind? = none
   for line in printed.lines() {
@@ -58,7 +58,7 @@ test "the printed removals and losses match the model, from the export's text" {
 test "a name that a user, a group and a resource share is looked up as the right kind" {
   source = `{"users": ["x"], "groups": [{"name": "x", "users": ["x"]}],`
     + `"resources": [{"name": "x", "granted_to": ["x"]}]}`
-  expect answer(source.into_bytes(), "x", "x").starts_with("""
+  expect answer(source.into_bytes(), "x", "x").text.starts_with("""
     To end the access of user "x" to resource "x", make 1 removal:
 
     1. Remove user "x" from group "x"

@@ -3,6 +3,7 @@
 // This is the maximum-flow method. It sends units of flow from the person to the resource until no
 // more fit. A link that may be removed carries one unit, so a cut needs a link for each of them.
 import ./chains { beyond_is_closed, leads, stays_inside }
+import ./deadline { Deadline }
 import ./directory { Directory }
 import ./rules { is_a, size_of }
 
@@ -58,12 +59,12 @@ pub fn smallest_cut(
 ) -> List<Bool>? {
   proved require choices.size == directory.links.size, request.is_in(directory)
   claim terminates
-  claim if result is some(cut) {
+  claim if succeeds and result is some(cut) {
     is_cut(directory, request, choices, cut) and size_of(cut) < limit
   }
 
   claim every rival: List<Bool> {
-    if is_cut(directory, request, choices, rival) {
+    if succeeds and is_cut(directory, request, choices, rival) {
       size_of(rival) >= if result is some(cut) { size_of(cut) } else { limit }
     }
   }
@@ -75,6 +76,7 @@ pub fn smallest_cut(
     invariant is_flow(directory, request, choices, flow, least_size - removed_count(choices))
     invariant every amount in flow { amount <= least_size }
 
+    Deadline.check()
     explored = explore(directory, request, choices, flow)
     if not explored.has[request.resource] {
       cut = border(directory, choices, explored.has)

@@ -1,13 +1,10 @@
 // Works out what there is to say about a plan.
-import ./chains {
-  beyond, beyond_is_closed, is_linked, is_route, leads, leads_on, leads_to_itself, link_leads,
-  stays_inside, subset_is_smaller,
-}
+import ./chains { is_route, leads, leads_on, leads_with_fewer_removed, link_leads }
 import ./cut { Request }
 import ./directory { Directory, Kind }
-import ./loss { fewer_removals_spare_others, lost_by }
+import ./loss { lost_by }
 import ./reach { route }
-import ./rules { is_a, is_acceptable, is_shortest, leads_now }
+import ./rules { is_a, is_acceptable, leads_now, needs_each }
 
 part proofs/explain
 
@@ -65,7 +62,8 @@ spec fn are_losses(
 
 pub fn explain(directory: Directory, request: Request, plan: [Bool]) -> Explanation {
   proved require request.is_in(directory)
-  proved require is_shortest(directory, request.person, request.resource, plan)
+  proved require is_acceptable(directory, request.person, request.resource, plan)
+  proved require needs_each(directory, request.person, request.resource, plan)
   claim terminates
   claim explains(directory, request, plan, result)
 
@@ -79,7 +77,6 @@ pub fn explain(directory: Directory, request: Request, plan: [Bool]) -> Explanat
     }
 
     if not plan[id] { continue }
-    proof cuts_its_own_chain(directory, request, plan, id)
     removals.push(Removal {
       link: id,
       before: route(directory, plan, request.person, link.from),

@@ -2,6 +2,7 @@
 import ./chains {
   is_subset, leads, leads_on, leads_to_itself, leads_with_fewer_removed, link_leads, stays_inside,
 }
+import ./deadline { Deadline }
 import ./directory { Directory, Kind }
 import ./reach { walk }
 import ./rules { is_a, leads_now, spares_others }
@@ -28,8 +29,11 @@ pub spec fn is_loss(
 pub fn find_loss(directory: Directory, removed: [Bool], person: Size) -> Loss? {
   require removed.size == directory.links.size
   claim terminates
-  claim (result is none) == spares_others(directory, removed, person)
-  claim if result is some(loss) {
+  claim if succeeds {
+    (result is none) == spares_others(directory, removed, person)
+  }
+
+  claim if succeeds and result is some(loss) {
     is_loss(directory, removed, person, loss.user, loss.resource)
   }
 
@@ -47,11 +51,12 @@ pub fn find_loss(directory: Directory, removed: [Bool], person: Size) -> Loss? {
 pub fn loss_at(directory: Directory, removed: [Bool], person: Size, link: Size) -> Loss? {
   require removed.size == directory.links.size, link < directory.links.size
   claim terminates
-  claim match result {
+  claim fails or match result {
     some(loss) => is_loss(directory, removed, person, loss.user, loss.resource)
     none => breaks_nothing(directory, removed, person, link)
   }
 
+  Deadline.check()
   start = directory.links[link].from
   end = directory.links[link].to
   members = walk(directory, removed, start, :backward).nodes
@@ -106,7 +111,7 @@ fn unjoined_pair(directory: Directory, removed: [Bool], users: [Size], resources
   require removed.size == directory.links.size
   proved require every user in users { user < directory.nodes.size }
   proved require every resource in resources { resource < directory.nodes.size }
-  claim match result {
+  claim fails or match result {
     some(loss) => users.has(loss.user)
       and resources.has(loss.resource)
       and not leads(directory, removed, loss.user, loss.resource)
@@ -117,6 +122,7 @@ fn unjoined_pair(directory: Directory, removed: [Bool], users: [Size], resources
 
   if users.size <= resources.size {
     for user in users {
+      Deadline.check()
       reached = walk(directory, removed, user, :forward).has
       for resource in resources {
         if not reached[resource] { return Loss { user, resource } }
@@ -124,6 +130,7 @@ fn unjoined_pair(directory: Directory, removed: [Bool], users: [Size], resources
     }
   } else {
     for resource in resources {
+      Deadline.check()
       reached = walk(directory, removed, resource, :backward).has
       for user in users {
         if not reached[user] { return Loss { user, resource } }

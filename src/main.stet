@@ -7,7 +7,7 @@ must not panic
 import cli
 import io
 import system
-import ./answer { NotInExport, answer, is_answer }
+import ./answer { Answer, NotInExport, answer, is_answer }
 import ./export { BadExport }
 
 // Prints the fewest membership removals that end a user's access to a resource, and leave everyone
@@ -20,7 +20,7 @@ data Options {
 
 Options is cli.Cli { export as "EXPORT", user as "USER", resource as "RESOURCE" }
 
-fn run(options: Options) -> Text {
+fn run(options: Options) -> Answer {
   claim if succeeds {
     any io.Reader.read_all(_, _) returned source {
       is_answer(source, options.user, options.resource, result)
@@ -46,7 +46,9 @@ fn main() -> u8 {
   claim before io.write_stdout(text) {
     any cli.read<Options>(_, _, _, _, _) returned options {
       any io.Reader.read_all(_, _) returned source {
-        is_answer(source, options.user, options.resource, text)
+        any run(_) returned given {
+          text == given.text and is_answer(source, options.user, options.resource, given)
+        }
       }
     }
   }
@@ -62,7 +64,7 @@ fn main() -> u8 {
   claim if cli.read returned _ { (result == 0) == (io.write_stdout returned _) }
 
   options = cli.read<Options>("revplan") catch e { return cli.report(e) }
-  text = run(options) catch e {
+  given = run(options) catch e {
     return match e {
       NotInExport(missing) => report_error(1, "the export has no {missing.node.label()}")
       BadExport(bad) => report_error(2, "invalid export: {bad.message}")
@@ -70,7 +72,7 @@ fn main() -> u8 {
     }
   }
 
-  io.write_stdout(text) catch e {
+  io.write_stdout(given.text) catch e {
     return report_error(3, "the plan wasn't printed in full: {e}")
   }
 

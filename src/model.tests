@@ -41,12 +41,17 @@ fn can_finish(before: [Arrow], after: [Arrow], budget: Int) -> Bool {
   })
 }
 
-fn own_count(arrows: [Arrow]) -> Int {
-  arrows.count(arrow => arrow.from == "ann" and resources_of(arrows, arrow.to).has("#pay"))
+// Ann's own memberships that lead to #pay.
+pub fn own_memberships_in(drawing: Str) -> Text {
+  arrows = arrows_in(drawing)
+  arrows
+    .filter(arrow => arrow.from == "ann" and resources_of(arrows, arrow.to).has("#pay"))
+    .map(arrow => "{arrow.from}>{arrow.to}")
+    .join(" ")
 }
 
-// What's wrong with the plan, if anything.
-pub fn fault_in(drawing: Str, plan: Str) -> Text? {
+// What makes the plan unacceptable, if anything.
+pub fn harm_in(drawing: Str, plan: Str) -> Text? {
   before = arrows_in(drawing)
   removals = arrows_in(plan)
   after = before.filter(arrow => not removals.has(arrow))
@@ -56,9 +61,21 @@ pub fn fault_in(drawing: Str, plan: Str) -> Text? {
     "ann still has access"
   } else if not spares_others(before, after) {
     "someone else's access changes"
+  } else {
+    none
+  }
+}
+
+// What's wrong with the plan, if anything.
+pub fn fault_in(drawing: Str, plan: Str) -> Text? {
+  before = arrows_in(drawing)
+  removals = arrows_in(plan)
+  own_count = own_memberships_in(drawing).words().count()
+  if harm_in(drawing, plan) is some(harm) {
+    harm
   } else if removals.size > 0 and can_finish(before, before, removals.size - 1) {
     "there's a shorter plan"
-  } else if removals.any(arrow => arrow.from != "ann") and removals.size == own_count(before) {
+  } else if removals.any(arrow => arrow.from != "ann") and removals.size == own_count {
     "her own memberships would do as well"
   } else {
     none

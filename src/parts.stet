@@ -7,6 +7,7 @@
 import graph
 import ./chains { is_subset, leads_with_fewer_removed, subset_is_smaller }
 import ./cut { Choice, Request, respects, with_ignored }
+import ./deadline { Deadline }
 import ./directory { Directory }
 import ./loss { Loss, find_loss, fewer_removals_spare_others }
 import ./reach { walk }
@@ -26,7 +27,7 @@ pub fn plan_in_parts(
   proved require choices.size == directory.links.size, request.is_in(directory)
   proved require every choice in choices { choice is :open | :kept }, respects(choices, own)
   claim terminates
-  claim if result is some(plan) {
+  claim if succeeds and result is some(plan) {
     is_plan(directory, request, choices, plan) and needs(directory, request, choices, size_of(plan))
   }
 
@@ -121,8 +122,10 @@ fn plan_part(
 
   claim terminates
   claim respects(choices, plan)
-  claim every each_part: Size {
-    is_least_in(directory, request, choices, part_of, each_part, plan)
+  claim if succeeds {
+    every each_part: Size {
+      is_least_in(directory, request, choices, part_of, each_part, plan)
+    }
   }
 
   within: List<Choice> = List.filled_by(choices.size, link => {
@@ -141,11 +144,12 @@ fn plan_part(
 fn cause_of(directory: Directory, plan: [Bool], loss: Loss) -> List<Bool> {
   proved require plan.size == directory.links.size
   proved require loss.user < directory.nodes.size, loss.resource < directory.nodes.size
-  claim result.size == plan.size
+  claim if succeeds { result.size == plan.size }
 
   var cause = copy plan
   for link, is_removed in plan {
     if not is_removed { continue }
+    Deadline.check()
     cause[link] = false
     if walk(directory, cause, loss.user, :forward).has[loss.resource] { cause[link] = true }
   }

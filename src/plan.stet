@@ -4,28 +4,62 @@ import ./chains {
   stays_inside, subset_is_smaller,
 }
 import ./cut { Choice, Request }
+import ./deadline { Deadline, OutOfTime }
 import ./directory { Directory, count_links }
 import ./parts { plan_in_parts }
 import ./reach { walk }
 import ./rules {
-  is_a, is_acceptable, is_only_own, is_shortest, leads_now, prefers_own, size_of, spares_others,
+  is_a, is_acceptable, is_only_own, is_shortest, leads_now, needs_each, prefers_own, size_of,
+  spares_others,
 }
 import ./search { improve, is_plan, narrow, same_plans }
+import ./trim { trimmed }
 
 part proofs/plan
 
-// Returns the fewest memberships whose removal ends the person's access to the resource, and
-// changes nobody else's access. There are none if the person has no access to begin with.
-pub fn shortest_plan(directory: Directory, request: Request) -> List<Bool> {
+// The memberships to remove. Unless `is_shortest`, time ran out, and a shorter plan may exist.
+pub data Plan { removed: List<Bool>, is_shortest: Bool }
+
+// Whether the plan is safe to carry out, has nothing to spare, and is as short as it says.
+pub spec fn Plan.is_right(self, directory: Directory, request: Request) -> Bool {
+  is_acceptable(directory, request.person, request.resource, @removed)
+    and needs_each(directory, request.person, request.resource, @removed)
+    and prefers_own(directory, request.person, request.resource, @removed)
+    and (not @is_shortest or is_shortest(directory, request.person, request.resource, @removed))
+}
+
+// Returns memberships whose removal ends the person's access to the resource, and changes nobody
+// else's access: the fewest, or the fewest that were found in time. There are none if the person
+// has no access to begin with.
+pub fn best_plan(directory: Directory, request: Request) -> Plan {
   require request.person < directory.nodes.size, directory.nodes[request.person].kind == :user
   require request.resource < directory.nodes.size
   require directory.nodes[request.resource].kind == :resource
   claim terminates
-  claim is_shortest(directory, request.person, request.resource, result)
-  claim prefers_own(directory, request.person, request.resource, result)
+  claim result.is_right(directory, request)
+  claim result.is_shortest == (Deadline.check never failed)
 
   // Only a shorter plan replaces this one.
-  var best = own_memberships(directory, request)
+  var best = own_memberships(directory, request), is_finished = true
+  if count_links(best) > 0 {
+    shorten(directory, request, edit best) catch OutOfTime(_) { is_finished = false }
+  }
+
+  Plan { removed: trimmed(directory, request, best), is_shortest: is_finished }
+}
+
+// Replaces `best` with a shortest plan, if that's shorter. If time runs out, it's the shortest so
+// far.
+fn shorten(directory: Directory, request: Request, edit best: List<Bool>) {
+  proved require request.is_in(directory)
+  proved require is_acceptable(directory, request.person, request.resource, best)
+  claim terminates
+  claim is_acceptable(directory, request.person, request.resource, best)
+  claim best == old best or size_of(best) < size_of(old best)
+  claim if succeeds {
+    is_shortest(directory, request.person, request.resource, best)
+  }
+
   var choices: List<Choice> = List.filled_by(directory.links.size, link => {
     if directory.is_membership(link) { :open } else { :kept }
   })
@@ -36,17 +70,12 @@ pub fn shortest_plan(directory: Directory, request: Request) -> List<Bool> {
   proof same_plans(directory, request, at_first, choices)
   match take outcome {
     :no_plan => {}
-    :found(plan) => return plan
-    :conflict(_) => {
-      if plan_in_parts(directory, request, choices, best) is some(plan) {
-        return if count_links(plan) < count_links(best) { plan } else { best }
-      }
-
-      improve(directory, request, choices, edit best)
+    :found(plan) => best = plan
+    :conflict(_) => match plan_in_parts(directory, request, choices, best) {
+      some(plan) => if count_links(plan) < count_links(best) { best = plan }
+      none => improve(directory, request, choices, edit best)
     }
   }
-
-  best
 }
 
 // The person's own memberships that lead to the resource. Removing them is always acceptable.

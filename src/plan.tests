@@ -1,12 +1,17 @@
-import ./model { fault_in }
+import ./model { fault_in, harm_in, own_memberships_in }
 import ./report
 import ./sketch { arrows_of, drawing_of, id_of, sketch, tangle }
+
+fn request_in(drawn: Directory) -> Request {
+  Request { person: id_of(drawn, "ann"), resource: id_of(drawn, "#pay") }
+}
 
 // The plan that takes #pay from ann.
 fn plan_for(drawing: Str) -> Text {
   drawn = sketch(drawing)
-  request = Request { person: id_of(drawn, "ann"), resource: id_of(drawn, "#pay") }
-  arrows_of(drawn, shortest_plan(drawn, request))
+  plan = best_plan(drawn, request_in(drawn))
+  expect plan.is_shortest
+  arrows_of(drawn, plan.removed)
 }
 
 const funnel = "ann>A ann>B A>C B>C C>D D>#pay"
@@ -83,16 +88,10 @@ test "a tie goes to the person's own memberships after a conflict too" {
   expect plan_for(drawing) == "ann>A ann>B ann>C ann>D"
 }
 
-test "each removal is explained by a real chain that no other removal cuts" {
-  drawing = tangle(each(0..100))
-  drawn = sketch(drawing)
-  request = Request { person: id_of(drawn, "ann"), resource: id_of(drawn, "#pay") }
-  plan = shortest_plan(drawn, request)
-  removals = arrows_of(drawn, plan)
-  printed = report.describe(drawn, request, plan).replace("\"", "")
-
+// The removals that the printed chains go through, which all have to be real ones from ann to #pay.
+fn removals_on_chains(drawing: Str, removals: Str, printed: Str) -> Text {
   var explained = List<Text>()
-  for line in printed.lines() {
+  for line in printed.replace("\"", "").lines() {
     chain = line.strip_prefix("   Cuts ") else continue
     names = chain.split_text(" > ").list()
     expect names.first() == "ann" and names.last() == "#pay"
@@ -103,5 +102,53 @@ test "each removal is explained by a real chain that no other removal cuts" {
     }
   }
 
-  expect explained.join(" ") == removals
+  explained.join(" ")
+}
+
+test "each removal is explained by a real chain that no other removal cuts" {
+  drawing = tangle(each(0..100))
+  drawn = sketch(drawing)
+  plan = best_plan(drawn, request_in(drawn))
+  removals = arrows_of(drawn, plan.removed)
+  printed = report.describe(drawn, request_in(drawn), plan)
+  expect removals_on_chains(drawing, removals, printed) == removals
+}
+
+// Lets this many checks pass.
+type Countdown { left: Int }
+
+Countdown is Deadline {
+  fn check(edit self) {
+    if @left == 0 { fail OutOfTime {} }
+    @left -= 1
+  }
+}
+
+fn plan_within(checks: Int, drawn: Directory) -> Plan {
+  with Deadline = Countdown { left: checks } { best_plan(drawn, request_in(drawn)) }
+}
+
+test "wherever the search is stopped, the plan is safe, says so, and is no longer than before" {
+  drawing = tangle(each(0..100))
+  drawn = sketch(drawing)
+  var checks = 0, plan = plan_within(0, drawn)
+  expect arrows_of(drawn, plan.removed) == own_memberships_in(drawing)
+  while not plan.is_shortest {
+    removals = arrows_of(drawn, plan.removed)
+    printed = report.describe(drawn, request_in(drawn), plan)
+    expect harm_in(drawing, removals) is none
+    expect removals_on_chains(drawing, removals, printed) == removals
+    expect printed.ends_with("they have.\nThe time limit ran out, so a shorter plan may exist.\n")
+
+    checks += 1
+    plan = plan_within(checks, drawn)
+    expect count_links(plan.removed) <= removals.words().count()
+  }
+
+  expect checks > 0 and arrows_of(drawn, plan.removed) == plan_for(drawing)
+}
+
+test "with no access to end, there's no search to stop" {
+  expect plan_within(0, sketch("ann>A C>#pay"))
+    == Plan { removed: [false, false], is_shortest: true }
 }

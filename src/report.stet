@@ -2,24 +2,26 @@
 import ./cut { Request }
 import ./directory { Directory }
 import ./explain { Explanation, Removal, explain, explains }
-import ./rules { is_shortest }
+import ./plan { Plan }
 import ./wording
 
-// Whether the text gives just this plan's removals and the person's other losses.
-pub spec fn reports(directory: Directory, request: Request, plan: [Bool], text: [u8]) -> Bool {
+// Whether the text gives just this plan's removals and the person's other losses, and says so if
+// the plan may not be shortest.
+pub spec fn reports(directory: Directory, request: Request, plan: Plan, text: [u8]) -> Bool {
   any explanation: Explanation {
-    explains(directory, request, plan, explanation)
-      and text == wording.whole(directory, request, explanation)
+    explains(directory, request, plan.removed, explanation)
+      and text == wording.whole(directory, request, explanation) + wording.caveat(plan.is_shortest)
   }
 }
 
-pub fn describe(directory: Directory, request: Request, plan: [Bool]) -> Text {
-  proved require request.is_in(directory)
-  proved require is_shortest(directory, request.person, request.resource, plan)
+pub fn describe(directory: Directory, request: Request, plan: Plan) -> Text {
+  proved require request.is_in(directory), plan.is_right(directory, request)
   claim terminates
   claim reports(directory, request, plan, result)
 
-  in_words(directory, request, explain(directory, request, plan))
+  text = in_words(directory, request, explain(directory, request, plan.removed))
+  if plan.is_shortest { return text }
+  text + "The time limit ran out, so a shorter plan may exist.\n"
 }
 
 fn in_words(directory: Directory, request: Request, explanation: Explanation) -> Text {

@@ -4,6 +4,7 @@
 // links is to blame, and the search tries both removing that link and keeping it.
 import ./chains { is_subset }
 import ./cut { Choice, Request, is_cut, respects, smallest_cut }
+import ./deadline { Deadline }
 import ./directory { Directory, count_links }
 import ./loss { Loss, find_loss, is_loss, loss_at, loss_is_harm }
 import ./reach { walk }
@@ -58,13 +59,14 @@ pub spec fn keeps_needed(
     }
 }
 
-// Replaces `best` with a shortest plan that respects the choices, if that's shorter.
+// Replaces `best` with a shortest plan that respects the choices, if that's shorter. If time runs
+// out, `best` is the shortest so far.
 pub fn improve(directory: Directory, request: Request, choices: [Choice], edit best: List<Bool>) {
   proved require choices.size == directory.links.size, request.is_in(directory)
   claim terminates
   claim best == old best or is_plan(directory, request, choices, best)
   claim best == old best or size_of(best) < size_of(old best)
-  claim needs(directory, request, choices, size_of(best))
+  claim if succeeds { needs(directory, request, choices, size_of(best)) }
 
   // The branches that are still to be tried. With a list, no search is too deep for the stack.
   var pending: List<List<Choice>> = [copy choices]
@@ -112,7 +114,7 @@ pub fn narrow(
   claim terminates
   claim keeps_needed(directory, request, old choices, choices),
     open_count(choices) <= open_count(old choices)
-  claim match result {
+  claim fails or match result {
     :no_plan => needs(directory, request, choices, limit)
     :found(plan) => is_plan(directory, request, choices, plan)
       and size_of(plan) < limit
@@ -143,7 +145,10 @@ fn keep_needed_links(
   proved require choices.size == directory.links.size, cut.size == choices.size
   claim terminates
   claim keeps_needed(directory, request, old choices, choices)
-  claim if result { open_count(choices) < open_count(old choices) } else { choices == old choices }
+  claim open_count(choices) <= open_count(old choices)
+  claim if succeeds {
+    if result { open_count(choices) < open_count(old choices) } else { choices == old choices }
+  }
 
   var removed = choices.map(choice => choice == :removed), has_kept = false
   for link, is_in_cut in cut {
@@ -176,13 +181,14 @@ fn link_to_blame(
   proved require choices.size == directory.links.size, respects(choices, cut)
   proved require is_loss(directory, cut, _request.person, loss.user, loss.resource)
   claim terminates
-  claim match result {
+  claim fails or match result {
     some(link) => link < choices.size and choices[link] == :open
     none => every rival: List<Bool> { not is_plan(directory, _request, choices, rival) }
   }
 
   var removed = copy cut
   for link in widest_first(directory, choices, cut) {
+    Deadline.check()
     removed[link] = false
     if walk(directory, removed, loss.user, :forward).has[loss.resource] { return link }
   }
@@ -197,9 +203,12 @@ fn link_to_blame(
 fn widest_first(directory: Directory, choices: [Choice], cut: [Bool]) -> List<Size> {
   proved require choices.size == directory.links.size, cut.size == choices.size
   claim terminates
-  claim every link in result { link < cut.size and choices[link] == :open }
+  claim if succeeds {
+    every link in result { link < cut.size and choices[link] == :open }
+  }
+
   claim every link in 0..cut.size {
-    if cut[link] and choices[link] == :open { result.has(link) }
+    if succeeds and cut[link] and choices[link] == :open { result.has(link) }
   }
 
   var links = List<Size>()
@@ -209,6 +218,7 @@ fn widest_first(directory: Directory, choices: [Choice], cut: [Bool]) -> List<Si
 
   // Widths are negated, so that the widest sorts first.
   var ranked = links.map(link => {
+    Deadline.check()
     (-walk(directory, cut, directory.links[link].from, :backward).nodes.size, link)
   })
 

@@ -25,6 +25,12 @@ pub spec fn whole(directory: Directory, request: Request, explanation: Explanati
     + "\nEveryone else keeps exactly the access they have.\n"
 }
 
+// What follows all of that.
+pub spec fn caveat(is_shortest: Bool) -> [u8] {
+  if is_shortest { return [] }
+  "The time limit ran out, so a shorter plan may exist.\n"
+}
+
 pub spec fn steps(directory: Directory, removals: [Removal]) -> [u8] {
   last = removals.last() else return []
   steps(directory, removals[..removals.size - 1]) + step(directory, removals.size, last)
