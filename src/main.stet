@@ -1,4 +1,4 @@
-// revplan EXPORT USER RESOURCE
+// revplan [--time-limit SECONDS] EXPORT USER RESOURCE
 //
 // Prints a plan, and changes nothing.
 must be proved
@@ -8,7 +8,9 @@ import cli
 import io
 import system
 import ./answer { Answer, NotInExport, answer, is_answer }
+import ./deadline { Deadline }
 import ./export { BadExport }
+import ./stopwatch { Stopwatch }
 
 // Prints the fewest membership removals that end a user's access to a resource, and leave everyone
 // else's access as it is.
@@ -16,9 +18,28 @@ data Options {
   export: cli.FileOrDash,  // the directory export, in JSON, or - for standard input
   user: Text,              // whose access is to end
   resource: Text,          // what they're to lose
+  time_limit: Seconds?,    // stop searching after this long, and print the best safe plan so far
 }
 
-Options is cli.Cli { export as "EXPORT", user as "USER", resource as "RESOURCE" }
+Options is cli.Cli {
+  export as "EXPORT", user as "USER", resource as "RESOURCE", time_limit as "--time-limit SECONDS"
+}
+
+// A whole number, however large. One that a Duration can't hold is as good as forever.
+type Seconds { count: Int }
+
+Seconds is Shown {
+  fn text(self) -> Text { "{@count}" }
+}
+
+Seconds is FromText {
+  misfit = "must be a whole number, 0 or more"
+
+  fn read(text: Str) -> Seconds? {
+    if text.is_empty() or not text.bytes.all(byte => byte.is_digit()) { return none }
+    Seconds { count: text.to_int() else Int.max_value() }
+  }
+}
 
 fn run(options: Options) -> Answer {
   claim if succeeds {
@@ -27,6 +48,9 @@ fn run(options: Options) -> Answer {
     }
   }
 
+  // Only a time limit makes it settle for less than a shortest plan.
+  claim if succeeds and options.time_limit is none { result.is_shortest }
+
   // It only fails if the export can't be read, or `answer` refuses it.
   claim fails == (io.reader_or_stdin failed _ or io.Reader.read_all failed _ or answer failed _)
   claim before answer(source, user, resource) {
@@ -34,7 +58,9 @@ fn run(options: Options) -> Answer {
   }
 
   input = io.reader_or_stdin(options.export.path())
-  answer(input.read_all(), options.user, options.resource)
+  source = input.read_all()
+  limit = options.time_limit.map(seconds => Duration.from_seconds(seconds.count))
+  with Deadline = Stopwatch(limit) { answer(source, options.user, options.resource) }
 }
 
 fn report_error(exit_code: u8, message: Str) -> u8 {
@@ -57,11 +83,14 @@ fn main() -> u8 {
   claim never uses Stdout except [cli.read, cli.report, io.write_stdout]
 
   // No request is skipped, an answer is always printed, and a script can tell by the exit code
-  // whether it all was.
+  // whether it all was, and whether the plan is a shortest one.
   claim cli.read called
   claim after cli.read<Options>(_, _, _, _, _) returned options { run(options) called }
   claim after run(_) returned _ { io.write_stdout called }
-  claim if cli.read returned _ { (result == 0) == (io.write_stdout returned _) }
+  claim if cli.read returned _ { (result == 0 or result == 4) == (io.write_stdout returned _) }
+  claim every run(_) returned given {
+    result == if io.write_stdout failed _ { 3 } else if given.is_shortest { 0 } else { 4 }
+  }
 
   options = cli.read<Options>("revplan") catch e { return cli.report(e) }
   given = run(options) catch e {
@@ -76,5 +105,5 @@ fn main() -> u8 {
     return report_error(3, "the plan wasn't printed in full: {e}")
   }
 
-  0
+  if given.is_shortest { 0 } else { 4 }
 }

@@ -98,9 +98,85 @@ test "a group can't pass for another by a character that doesn't show" with scen
 }
 
 test "a plan that can't be printed exits with 3" with scenarios {
+  options = each("", "--time-limit 0 ")
   with_tool(() => {
-    process = start_command("office.json ann payroll")
+    process = start_command("{options}office.json ann payroll")
     process.close_output()
     expect process.wait_for_exit(1m) == 3
+  })
+}
+
+const own_plan_for_ann = """
+  To end the access of user "ann" to resource "payroll", make 3 removals:
+
+  1. Remove user "ann" from group "Audit"
+     Cuts "ann" > "Audit" > "Finance" > "payroll"
+  2. Remove user "ann" from group "Budget"
+     Cuts "ann" > "Budget" > "Contractors" > "Finance" > "payroll"
+  3. Remove user "ann" from group "Year End"
+     Cuts "ann" > "Year End" > "Contractors" > "Finance" > "payroll"
+
+  Other resources that user "ann" loses:
+     "ledger"
+     "timesheets"
+
+  Groups that user "ann" is no longer in:
+     "Audit"
+     "Budget"
+     "Contractors"
+     "Finance"
+     "Year End"
+
+  Everyone else keeps exactly the access they have.
+  The time limit ran out, so a shorter plan may exist.
+
+  """
+
+const own_plan_for_bob = """
+  To end the access of user "bob" to resource "ledger", make 1 removal:
+
+  1. Remove user "bob" from group "Finance"
+     Cuts "bob" > "Finance" > "ledger"
+
+  Other resources that user "bob" loses:
+     "payroll"
+
+  Groups that user "bob" is no longer in:
+     "Finance"
+
+  Everyone else keeps exactly the access they have.
+  The time limit ran out, so a shorter plan may exist.
+
+  """
+
+test "a time limit of 0 gives the person's own memberships, and exits with 4" with scenarios {
+  with_tool(() => {
+    expect run_command("--time-limit 0 office.json ann payroll")
+      == CommandResult { exit_code: 4, stdout: own_plan_for_ann }
+
+    // No plan could be shorter than this one, but it would take a search to say so.
+    expect run_command("--time-limit 0 office.json bob ledger")
+      == CommandResult { exit_code: 4, stdout: own_plan_for_bob }
+    expect run_command("--time-limit 0 office.json bob timesheets") == CommandResult {
+      stdout: "Nothing to remove: user \"bob\" has no access to resource \"timesheets\".\n",
+    }
+  })
+}
+
+test "a time limit that isn't reached changes nothing, however large it is" with scenarios {
+  with_tool(() => {
+    for limit in ["5", "05", "9223372036854775807", "99999999999999999999999"] {
+      expect run_command("--time-limit {limit} office.json ann payroll")
+        == CommandResult { stdout: plan_for_ann }
+    }
+  })
+}
+
+test "a time limit that isn't a whole number exits with 2" with scenarios {
+  with_tool(() => {
+    for limit in [" 1.5", " -1", " 3s", " 1e3", " 0x10", " 1_0", " +3", "=", ""] {
+      ran = run_command("office.json ann payroll --time-limit{limit}")
+      expect ran.exit_code == 2 and ran.stdout == "" and ran.stderr.contains("--time-limit")
+    }
   })
 }
