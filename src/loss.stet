@@ -1,6 +1,7 @@
 // Works out who would lose what if some links were removed.
 import ./chains {
-  is_subset, leads, leads_on, leads_to_itself, leads_with_fewer_removed, link_leads, stays_inside,
+  beyond, beyond_is_closed, is_subset, leads, leads_on, leads_to_itself, leads_with_fewer_removed,
+  link_leads, stays_inside,
 }
 import ./deadline { Deadline }
 import ./directory { Directory, Kind }

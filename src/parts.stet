@@ -7,26 +7,41 @@
 import graph
 import ./chains { is_subset, leads_with_fewer_removed, subset_is_smaller }
 import ./cut { Choice, Request, respects, with_ignored }
-import ./deadline { Deadline }
-import ./directory { Directory }
-import ./loss { Loss, find_loss, fewer_removals_spare_others }
+import ./deadline { Deadline, OutOfTime }
+import ./directory { Directory, count_links }
+import ./loss { Loss, find_loss, fewer_removals_spare_others, own_removals_add_no_harm }
 import ./reach { walk }
-import ./rules { size_of }
+import ./rules { is_only_own, size_of, spares_others }
 import ./search { improve, is_plan, needs }
 
 part proofs/parts
 
+spec fn is_same_or_better(
+  directory: Directory,
+  request: Request,
+  choices: [Choice],
+  before: [Bool],
+  after: [Bool],
+) -> Bool {
+  after == before
+    or (is_plan(directory, request, choices, after) and size_of(after) < size_of(before))
+}
+
 // Returns a shortest plan, or none if the directory has to be searched as a whole. `own` is the
-// person's own memberships that lead to the resource.
+// person's own memberships that lead to the resource. `fallback` is what to print if time runs out,
+// and is replaced by any shorter acceptable plan that turns up.
 pub fn plan_in_parts(
   directory: Directory,
   request: Request,
   choices: [Choice],
   own: [Bool],
+  edit fallback: List<Bool>,
 ) -> List<Bool>? {
   proved require choices.size == directory.links.size, request.is_in(directory)
   proved require every choice in choices { choice is :open | :kept }, respects(choices, own)
+  proved require is_only_own(directory, request.person, own)
   claim terminates
+  claim is_same_or_better(directory, request, choices, old fallback, fallback)
   claim if succeeds and result is some(plan) {
     is_plan(directory, request, choices, plan) and needs(directory, request, choices, size_of(plan))
   }
@@ -38,7 +53,7 @@ pub fn plan_in_parts(
 
   var plan = directory.no_links()
   for part in parts {
-    plan_part(directory, request, choices, own, part_of, part, edit plan)
+    plan_part(directory, request, choices, own, part_of, part, edit plan, edit fallback)
   }
 
   while find_loss(directory, plan, request.person) is some(loss) {
@@ -58,7 +73,7 @@ pub fn plan_in_parts(
     spec before = part_of
     part_of = part_of.map(part => if to_join.has(part) { joined } else { part })
     proof joining_leaves_others(directory, request, choices, before, part_of, to_join, plan)
-    plan_part(directory, request, choices, own, part_of, joined, edit plan)
+    plan_part(directory, request, choices, own, part_of, joined, edit plan, edit fallback)
   }
 
   // With this test, a poor split could cost time, but never give a wrong plan.
@@ -112,15 +127,18 @@ fn plan_part(
   part_of: [Size],
   part: Size,
   edit plan: List<Bool>,
+  edit fallback: List<Bool>,
 ) {
   proved require choices.size == directory.links.size, request.is_in(directory)
   proved require every choice in choices { choice is :open | :kept }
   proved require respects(choices, own), respects(choices, plan), part_of.size == choices.size
+  proved require is_only_own(directory, request.person, own)
   proved require every other: Size {
     other == part or is_least_in(directory, request, choices, part_of, other, plan)
   }
 
   claim terminates
+  claim is_same_or_better(directory, request, choices, old fallback, fallback)
   claim respects(choices, plan)
   claim if succeeds {
     every each_part: Size {
@@ -133,11 +151,42 @@ fn plan_part(
   })
 
   var best = List.filled_by(own.size, link => own[link] and part_of[link] == part)
+  proof own_removals_add_no_harm(directory, directory.no_links(), best, request.person)
   proof part_bounds_plans(directory, request, choices, within, part_of, part)
-  improve(directory, request, within, edit best)
+  improve(directory, request, within, edit best) catch OutOfTime(stop) {
+    offer(directory, request, choices, own, part_of, part, best, edit fallback)
+    fail stop
+  }
+
+  offer(directory, request, choices, own, part_of, part, best, edit fallback)
   plan =
     List.filled_by(plan.size, link => if part_of[link] == part { best[link] } else { plan[link] })
   proof { subset_is_smaller(share(plan, part_of, part), best) }
+}
+
+// One part's plan makes a whole one, if the person is taken out of their groups in all the others.
+// Unlike the other parts' plans, that can't conflict with it.
+fn offer(
+  directory: Directory,
+  request: Request,
+  _choices: [Choice],
+  own: [Bool],
+  part_of: [Size],
+  part: Size,
+  part_plan: [Bool],
+  edit fallback: List<Bool>,
+) {
+  proved require request.is_in(directory), is_only_own(directory, request.person, own)
+  proved require every choice in _choices { choice is :open | :kept }
+  proved require part_of.size == own.size, respects(_choices, own), respects(_choices, part_plan)
+  proved require spares_others(directory, part_plan, request.person)
+  claim terminates
+  claim is_same_or_better(directory, request, _choices, old fallback, fallback)
+
+  whole = List.filled_by(own.size, link => part_plan[link] or (own[link] and part_of[link] != part))
+  proof own_removals_add_no_harm(directory, part_plan, whole, request.person)
+  if count_links(whole) >= count_links(fallback) { return }
+  if not walk(directory, whole, request.person, :forward).has[request.resource] { fallback = whole }
 }
 
 // Some of the plan's links that are enough to cause the loss, with none to spare.

@@ -6,6 +6,7 @@ import ./chains {
 import ./cut { Choice, Request }
 import ./deadline { Deadline, OutOfTime }
 import ./directory { Directory, count_links }
+import ./loss { avoids_person, own_removals_add_no_harm }
 import ./parts { plan_in_parts }
 import ./reach { walk }
 import ./rules {
@@ -40,22 +41,33 @@ pub fn best_plan(directory: Directory, request: Request) -> Plan {
   claim result.is_shortest == (Deadline.check never failed)
 
   // Only a shorter plan replaces this one.
-  var best = own_memberships(directory, request), is_finished = true
-  if count_links(best) > 0 {
-    shorten(directory, request, edit best) catch OutOfTime(_) { is_finished = false }
+  own = own_memberships(directory, request)
+  var best = copy own, fallback = copy own, is_finished = true
+  if count_links(own) > 0 {
+    shorten(directory, request, edit best, edit fallback) catch OutOfTime(_) {
+      is_finished = false
+      if count_links(fallback) < count_links(best) { best = fallback }
+    }
   }
 
   Plan { removed: trimmed(directory, request, best), is_shortest: is_finished }
 }
 
-// Replaces `best` with a shortest plan, if that's shorter. If time runs out, it's the shortest so
-// far.
-fn shorten(directory: Directory, request: Request, edit best: List<Bool>) {
+// Replaces `best`, the person's own memberships, with a shortest plan if that's shorter. If time
+// runs out, the shortest so far is either `best` or `fallback`, which comes from a search in parts.
+fn shorten(
+  directory: Directory,
+  request: Request,
+  edit best: List<Bool>,
+  edit fallback: List<Bool>,
+) {
   proved require request.is_in(directory)
   proved require is_acceptable(directory, request.person, request.resource, best)
+  proved require is_only_own(directory, request.person, best), fallback == best
   claim terminates
   claim is_acceptable(directory, request.person, request.resource, best)
   claim best == old best or size_of(best) < size_of(old best)
+  claim is_acceptable(directory, request.person, request.resource, fallback)
   claim if succeeds {
     is_shortest(directory, request.person, request.resource, best)
   }
@@ -71,7 +83,7 @@ fn shorten(directory: Directory, request: Request, edit best: List<Bool>) {
   match take outcome {
     :no_plan => {}
     :found(plan) => best = plan
-    :conflict(_) => match plan_in_parts(directory, request, choices, best) {
+    :conflict(_) => match plan_in_parts(directory, request, choices, best, edit fallback) {
       some(plan) => if count_links(plan) < count_links(best) { best = plan }
       none => improve(directory, request, choices, edit best)
     }
@@ -90,7 +102,7 @@ fn own_memberships(directory: Directory, request: Request) -> List<Bool> {
   // They end the access and harm nobody, and none can be spared without changing the nesting.
   proof {
     own_memberships_end_access(directory, request, own)
-    own_memberships_spare_others(directory, request, own)
+    own_removals_add_no_harm(directory, directory.no_links(), own, request.person)
     own_memberships_are_needed(directory, request, own)
   }
 

@@ -148,6 +148,16 @@ test "wherever the search is stopped, the plan is safe, says so, and is no longe
   expect checks > 0 and arrows_of(drawn, plan.removed) == plan_for(drawing)
 }
 
+test "a search in parts that's stopped gives what its best part has saved" {
+  // This ring is joined into ever larger parts, whose plans together always harm someone.
+  ring = List.filled_by(40, i => "u{i}>H{i} u{i}>H{(i + 1) % 40}").join(" ")
+  drawing = "{funnels(40)} {ring}"
+  drawn = sketch(drawing)
+  plan = plan_within(10_000, drawn)
+  expect not plan.is_shortest and count_links(plan.removed) < 80 - 3
+  expect harm_in(drawing, arrows_of(drawn, plan.removed)) is none
+}
+
 test "with no access to end, there's no search to stop" {
   expect plan_within(0, sketch("ann>A C>#pay"))
     == Plan { removed: [false, false], is_shortest: true }

@@ -105,3 +105,50 @@ pub proof fn fewer_removals_spare_others(
     leads_with_fewer_removed(directory, fewer, more, user, resource)
   }
 }
+
+// Whether `more` only adds some of the person's own memberships to `fewer`.
+pub spec fn adds_only_own(directory: Directory, fewer: [Bool], more: [Bool], person: Int) -> Bool {
+  more.size == directory.links.size
+    and is_subset(fewer, more)
+    and every id, link in directory.links { more[id] == fewer[id] or link.from == person }
+}
+
+// No link leads to a user, so no chain from another node goes through the person.
+pub proof fn avoids_person(
+  directory: Directory,
+  fewer: [Bool],
+  more: [Bool],
+  person: Int,
+  from: Int,
+  to: Int,
+) {
+  require is_a(directory, person, :user), adds_only_own(directory, fewer, more, person)
+  require 0 <= from < directory.nodes.size, 0 <= to < directory.nodes.size, from != person
+  claim leads(directory, more, from, to) == leads(directory, fewer, from, to)
+
+  leads_with_fewer_removed(directory, fewer, more, from, to)
+  beyond_is_closed(directory, more, from)
+  inside = beyond(directory, more, from).with_item_at(person, false)
+  stays_inside(directory, fewer, inside, from, to)
+}
+
+pub proof fn own_removals_add_no_harm(
+  directory: Directory,
+  fewer: [Bool],
+  more: [Bool],
+  person: Int,
+) {
+  require is_a(directory, person, :user), adds_only_own(directory, fewer, more, person)
+  require fewer == directory.no_links() or spares_others(directory, fewer, person)
+  claim spares_others(directory, more, person)
+
+  prove every user in 0..directory.nodes.size {
+    every node in 0..directory.nodes.size {
+      if user != person {
+        leads(directory, more, user, node) == leads(directory, fewer, user, node)
+      }
+    }
+  } by {
+    avoids_person(directory, fewer, more, person, user, node)
+  }
+}

@@ -34,33 +34,6 @@ proof fn own_memberships_end_access(directory: Directory, request: Request, own:
   stays_inside(directory, own, inside, request.person, request.resource)
 }
 
-// No link leads to a user, so no chain from another node goes through the person.
-proof fn avoids_person(directory: Directory, removed: [Bool], person: Int, from: Int, to: Int) {
-  require is_a(directory, person, :user), is_only_own(directory, person, removed)
-  require 0 <= from < directory.nodes.size, 0 <= to < directory.nodes.size, from != person
-  claim leads(directory, removed, from, to) == leads_now(directory, from, to)
-
-  leads_with_fewer_removed(directory, directory.no_links(), removed, from, to)
-  beyond_is_closed(directory, removed, from)
-  inside = beyond(directory, removed, from).with_item_at(person, false)
-  stays_inside(directory, directory.no_links(), inside, from, to)
-}
-
-proof fn own_memberships_spare_others(directory: Directory, request: Request, own: [Bool]) {
-  require request.is_in(directory), is_only_own(directory, request.person, own)
-  claim spares_others(directory, own, request.person)
-
-  prove every user in 0..directory.nodes.size {
-    every node in 0..directory.nodes.size {
-      if user != request.person {
-        leads(directory, own, user, node) == leads_now(directory, user, node)
-      }
-    }
-  } by {
-    avoids_person(directory, own, request.person, user, node)
-  }
-}
-
 // A plan that leaves the nesting alone has to remove each of them.
 proof fn own_memberships_are_needed(directory: Directory, request: Request, own: [Bool]) {
   require request.is_in(directory), own.size == directory.links.size
@@ -77,7 +50,14 @@ proof fn own_memberships_are_needed(directory: Directory, request: Request, own:
     prove every id, link in directory.links {
       if own[id] { rival[id] }
     } by {
-      avoids_person(directory, rival, request.person, link.to, request.resource)
+      avoids_person(
+        directory,
+        directory.no_links(),
+        rival,
+        request.person,
+        link.to,
+        request.resource,
+      )
       if not rival[id] { link_leads(directory, rival, id) }
       leads_on(directory, rival, request.person, link.to, request.resource)
     }
