@@ -5,12 +5,29 @@ import ./chains {
 }
 import ./deadline { Deadline }
 import ./directory { Directory, Kind }
-import ./reach { walk }
+import ./reach { Direction, is_joined, walk }
 import ./rules { is_a, leads_now, spares_others }
 
 part proofs/loss
 
 pub data Loss { user: Size, resource: Size }
+
+// The users who may lose something by one removal, and the groups or resources that they may lose.
+pub data AtRisk { users: List<Size>, targets: List<Size> }
+
+// Whether this is another user, who reaches the node now and wouldn't afterward.
+pub spec fn loses(
+  directory: Directory,
+  removed: [Bool],
+  person: Int,
+  user: Int,
+  node: Int,
+) -> Bool {
+  user != person
+    and is_a(directory, user, :user)
+    and leads_now(directory, user, node)
+    and not leads(directory, removed, user, node)
+}
 
 pub spec fn is_loss(
   directory: Directory,
@@ -19,11 +36,7 @@ pub spec fn is_loss(
   user: Int,
   resource: Int,
 ) -> Bool {
-  user != person
-    and is_a(directory, user, :user)
-    and is_a(directory, resource, :resource)
-    and leads_now(directory, user, resource)
-    and not leads(directory, removed, user, resource)
+  is_a(directory, resource, :resource) and loses(directory, removed, person, user, resource)
 }
 
 // Finds an access that someone other than `person` would lose, with all the links removed at once.
@@ -46,9 +59,7 @@ pub fn find_loss(directory: Directory, removed: [Bool], person: Size) -> Loss? {
   none
 }
 
-// Like `find_loss`, but only looks for chains that break at this link. For that, the user has to
-// get to its start and no longer to its end, and the resource has to lie beyond its end and be out
-// of reach from its start. That usually leaves few users or few resources to try.
+// Like `find_loss`, but only looks for chains that break at this link.
 pub fn loss_at(directory: Directory, removed: [Bool], person: Size, link: Size) -> Loss? {
   require removed.size == directory.links.size, link < directory.links.size
   claim terminates
@@ -58,43 +69,74 @@ pub fn loss_at(directory: Directory, removed: [Bool], person: Size, link: Size) 
   }
 
   Deadline.check()
+  risk = at_risk(directory, removed, person, link, :resource)
+  unjoined_pair(directory, removed, risk.users, risk.targets)
+}
+
+// For a chain to break at this link, the user has to get to its start and no longer to its end, and
+// the target has to lie beyond its end and be out of reach from its start. That usually leaves few
+// users or few targets to try.
+pub fn at_risk(
+  directory: Directory,
+  removed: [Bool],
+  person: Size,
+  link: Size,
+  kind: Kind,
+) -> AtRisk {
+  require removed.size == directory.links.size, link < directory.links.size
+  claim terminates
+  claim every user in result.users { is_a(directory, user, :user) and user != person }
+  claim every target in result.targets { is_a(directory, target, kind) }
+  claim every user in result.users {
+    every target in result.targets { leads_now(directory, user, target) }
+  }
+
+  claim every user in 0..directory.nodes.size {
+    every target in 0..directory.nodes.size {
+      if is_a(directory, target, kind)
+          and breaks_at(directory, removed, person, link, user, target) {
+        result.users.has(user) and result.targets.has(target)
+      }
+    }
+  }
+
   start = directory.links[link].from
   end = directory.links[link].to
   members = walk(directory, removed, start, :backward).nodes
     .filter(node => directory.nodes[node].kind == :user and node != person)
-  if members.is_empty() { return none }
+  if members.is_empty() { return AtRisk { users: [], targets: [] } }
 
   reaches_end = walk(directory, removed, end, :backward).has
   users = members.filter(user => not reaches_end[user])
   beyond_start = walk(directory, removed, start, :forward).has
-  resources = walk(directory, directory.no_links(), end, :forward).nodes
-    .filter(node => directory.nodes[node].kind == :resource and not beyond_start[node])
+  targets = walk(directory, directory.no_links(), end, :forward).nodes
+    .filter(node => directory.nodes[node].kind == kind and not beyond_start[node])
   proof {
     prove every user in users {
-      every resource in resources { leads_now(directory, user, resource) }
+      every target in targets { leads_now(directory, user, target) }
     } by {
       crosses_link(directory, removed, link, user)
     }
   }
 
-  unjoined_pair(directory, removed, users, resources)
+  AtRisk { users, targets }
 }
 
-// Whether this is a loss whose chain first goes wrong at this link.
+// Whether the user loses the target by a chain that first goes wrong at this link.
 pub spec fn breaks_at(
   directory: Directory,
   removed: [Bool],
   person: Int,
   link: Int,
   user: Int,
-  resource: Int,
+  target: Int,
 ) -> Bool {
   require 0 <= link < directory.links.size
 
-  is_loss(directory, removed, person, user, resource)
+  loses(directory, removed, person, user, target)
     and leads(directory, removed, user, directory.links[link].from)
     and not leads(directory, removed, user, directory.links[link].to)
-    and leads_now(directory, directory.links[link].to, resource)
+    and leads_now(directory, directory.links[link].to, target)
 }
 
 pub spec fn breaks_nothing(directory: Directory, removed: [Bool], person: Int, link: Int) -> Bool {
@@ -102,7 +144,9 @@ pub spec fn breaks_nothing(directory: Directory, removed: [Bool], person: Int, l
 
   every user in 0..directory.nodes.size {
     every resource in 0..directory.nodes.size {
-      not breaks_at(directory, removed, person, link, user, resource)
+      if is_a(directory, resource, :resource) {
+        not breaks_at(directory, removed, person, link, user, resource)
+      }
     }
   }
 }
@@ -142,20 +186,27 @@ fn unjoined_pair(directory: Directory, removed: [Bool], users: [Size], resources
   none
 }
 
-// The nodes of this kind that `person` reaches now, and wouldn't once the links are removed.
-pub fn lost_by(directory: Directory, removed: [Bool], person: Size, kind: Kind) -> List<Size> {
-  require removed.size == directory.links.size, person < directory.nodes.size
+// The nodes of this kind that `start` reaches now, and wouldn't once the links are removed.
+// Backward, it's those that reach `start`.
+pub fn lost_by(
+  directory: Directory,
+  removed: [Bool],
+  start: Size,
+  kind: Kind,
+  direction: Direction = :forward,
+) -> List<Size> {
+  require removed.size == directory.links.size, start < directory.nodes.size
   claim result.strictly_sorted((a, b) => a < b),
     every node in result { is_a(directory, node, kind) }
   claim every node in 0..directory.nodes.size {
     result.has(node)
       == (is_a(directory, node, kind)
-        and leads_now(directory, person, node)
-        and not leads(directory, removed, person, node))
+        and is_joined(directory, directory.no_links(), start, node, direction)
+        and not is_joined(directory, removed, start, node, direction))
   }
 
-  before = walk(directory, directory.no_links(), person, :forward).has
-  after = walk(directory, removed, person, :forward).has
+  before = walk(directory, directory.no_links(), start, direction).has
+  after = walk(directory, removed, start, direction).has
   var lost = List<Size>()
   for id, node in directory.nodes {
     if node.kind == kind and before[id] and not after[id] { lost.push(id) }

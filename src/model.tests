@@ -26,9 +26,12 @@ fn resources_of(arrows: [Arrow], user: Str) -> List<Text> {
   chains_from(arrows, user).keys().filter(name => name.starts_with("#")).sorted()
 }
 
+fn others_in(arrows: [Arrow]) -> Set<Text> {
+  Set.of(arrows.map(arrow => arrow.from).filter(name => name[0] is 'b'..='z'))
+}
+
 fn spares_others(before: [Arrow], after: [Arrow]) -> Bool {
-  others = Set.of(before.map(arrow => arrow.from).filter(name => name[0] is 'b'..='z'))
-  others.all(user => resources_of(before, user) == resources_of(after, user))
+  others_in(before).all(user => resources_of(before, user) == resources_of(after, user))
 }
 
 // Whether at most `budget` more removals make an acceptable plan. One of them has to be on any
@@ -88,6 +91,23 @@ pub fn other_losses(drawing: Str, plan: Str) -> List<Text> {
   removals = arrows_in(plan)
   after = chains_from(before.filter(arrow => not removals.has(arrow)), "ann")
   chains_from(before, "ann").keys().filter(name => name != "#pay" and not after.has(name)).sorted()
+}
+
+// Each other user who reaches a group before the plan and not after it, such as "bob>B".
+pub fn dropouts_in(drawing: Str, plan: Str) -> List<Text> {
+  before = arrows_in(drawing)
+  removals = arrows_in(plan)
+  after = before.filter(arrow => not removals.has(arrow))
+  var found = List<Text>()
+  for user in others_in(before) {
+    for name, _ in chains_from(before, user) {
+      if not name.starts_with("#") and not chains_from(after, user).has(name) {
+        found.push("{user}>{name}")
+      }
+    }
+  }
+
+  found.sorted()
 }
 
 test "the model finds each kind of fault" {

@@ -32,36 +32,33 @@ proof fn crosses_link(directory: Directory, removed: [Bool], link: Size, user: S
 }
 
 // If no link broke a chain of this user's, then the nodes that the user still reaches, along with
-// those that never led to the resource, would be closed even with nothing removed.
-proof fn loss_needs_a_break(
+// those that never led to the target, would be closed even with nothing removed.
+pub proof fn loss_needs_a_break(
   directory: Directory,
   removed: [Bool],
   person: Int,
   user: Int,
-  resource: Int,
+  target: Int,
 ) {
   require removed.size == directory.links.size
-  require is_a(directory, user, :user), is_a(directory, resource, :resource), user != person
+  require is_a(directory, user, :user), 0 <= target < directory.nodes.size, user != person
   require every id in 0..removed.size {
-    if removed[id] {
-      not breaks_at(directory, removed, person, id, user, resource)
-    }
+    if removed[id] { not breaks_at(directory, removed, person, id, user, target) }
   }
 
-  claim leads(directory, removed, user, resource) == leads_now(directory, user, resource)
+  claim leads(directory, removed, user, target) == leads_now(directory, user, target)
 
-  leads_with_fewer_removed(directory, directory.no_links(), removed, user, resource)
-  if is_loss(directory, removed, person, user, resource) {
-    inside = range_list(0, directory.nodes.size).map(
-      node => leads(directory, removed, user, node) or not leads_now(directory, node, resource)
-    )
+  leads_with_fewer_removed(directory, directory.no_links(), removed, user, target)
+  if loses(directory, removed, person, user, target) {
+    inside = range_list(0, directory.nodes.size)
+      .map(node => leads(directory, removed, user, node) or not leads_now(directory, node, target))
     prove every id, link in directory.links { not inside[link.from] or inside[link.to] } by {
       link_leads(directory, directory.no_links(), id)
-      leads_on(directory, directory.no_links(), link.from, link.to, resource)
+      leads_on(directory, directory.no_links(), link.from, link.to, target)
     }
 
     leads_to_itself(directory, removed, user)
-    stays_inside(directory, directory.no_links(), inside, user, resource)
+    stays_inside(directory, directory.no_links(), inside, user, target)
   }
 }
 
