@@ -1,7 +1,7 @@
 // The claims take the export's types and the report's wording on trust. These tests write the JSON
 // by hand, and read the plan as a person would.
 import ./directory { Kind }
-import ./model { fault_in, other_losses }
+import ./model { dropouts_in, fault_in, other_losses }
 import ./sketch { kind_of, tangle }
 
 fn json_list(names: [Text]) -> Text { "[{names.map(name => "\"{name}\"").join(", ")}]" }
@@ -29,15 +29,20 @@ fn json_of(drawing: Str) -> Text {
     + "\"resources\": [{resources.join(", ")}]}"
 }
 
-test "the printed removals and losses match the model, from the export's text" {
+test "the printed removals, losses and dropouts match the model, from the export's text" {
   drawing = tangle(each(0..100))
   printed = answer(json_of(drawing).into_bytes(), "ann", "#pay").text.replace("\"", "")
 
   var removals = List<Text>(), losses = List<Text>(), heading: Kind? = none
+  var dropouts = List<Text>()
   for line in printed.lines() {
+    if line.starts_with("   ") and line.cut(':') is (group, some(users)) {
+      for user in users.split(',') { dropouts.push("{user.trim()}>{group.trim()}") }
+    }
+
     match line.words().list()[..] {
-      [number, "Remove", kind, member, "from", "group", group] => {
-        removals.push("{member}>{group}")
+      [number, "Remove", kind, member, "from", "group", outer] => {
+        removals.push("{member}>{outer}")
         expect number == "{removals.size}." and kind == kind_of(member).name
       }
       ["Other", "resources", ..] => heading = :resource
@@ -53,6 +58,8 @@ test "the printed removals and losses match the model, from the export's text" {
   expect printed.contains("make {removals.size} removal")
   expect fault_in(drawing, removals.join(" ")) is none
   expect losses == other_losses(drawing, removals.join(" "))
+  expect dropouts.sorted() == dropouts_in(drawing, removals.join(" "))
+  expect printed.contains("Groups that other users") == not dropouts.is_empty()
 }
 
 test "a name that a user, a group and a resource share is looked up as the right kind" {

@@ -2,6 +2,7 @@
 import ./chains { is_route, leads, leads_on, leads_with_fewer_removed, link_leads }
 import ./cut { Request }
 import ./directory { Directory, Kind }
+import ./dropouts { Dropouts, are_dropouts, dropouts }
 import ./loss { lost_by }
 import ./reach { route }
 import ./rules { is_a, is_acceptable, leads_now, needs_each }
@@ -12,10 +13,15 @@ part proofs/explain
 // to the resource.
 pub data Removal { link: Size, before: List<Size>, after: List<Size> }
 
-// A plan's removals, and the person's other losses.
-pub data Explanation { removals: List<Removal>, resources: List<Size>, groups: List<Size> }
+// A plan's removals, the person's other losses, and the groups that other users drop out of.
+pub data Explanation {
+  removals: List<Removal>,
+  resources: List<Size>,
+  groups: List<Size>,
+  dropouts: List<Dropouts>,
+}
 
-// Whether it has just the plan's removals and the person's other losses, each once and in order.
+// Whether it has just those, each once and in order.
 pub spec fn explains(
   directory: Directory,
   request: Request,
@@ -31,6 +37,7 @@ pub spec fn explains(
     and (every removal in explanation.removals { is_removal(directory, request, plan, removal) })
     and are_losses(directory, request, plan, :resource, explanation.resources)
     and are_losses(directory, request, plan, :group, explanation.groups)
+    and are_dropouts(directory, plan, request.person, explanation.dropouts)
 }
 
 spec fn is_removal(directory: Directory, request: Request, plan: [Bool], removal: Removal) -> Bool {
@@ -90,5 +97,6 @@ pub fn explain(directory: Directory, request: Request, plan: [Bool]) -> Explanat
     removals,
     resources: resources.filter(node => node != request.resource),
     groups: lost_by(directory, plan, request.person, :group),
+    dropouts: dropouts(directory, plan, request.person),
   }
 }

@@ -180,3 +180,79 @@ test "a time limit that isn't a whole number exits with 2" with scenarios {
     }
   })
 }
+
+test "names the other users who drop out of each group, in order" with scenarios {
+  source = """
+    \{"users": ["dee", "cy", "bob", "ann"],
+     "groups": [\{"name": "Budget", "users": ["ann"]},
+       \{"name": "Year End", "users": ["ann", "dee"]},
+       \{"name": "Contractors", "users": ["cy", "bob"], "subgroups": ["Budget", "Year End"]},
+       \{"name": "Treasury", "users": ["dee"], "subgroups": ["Finance"]},
+       \{"name": "Finance", "users": ["bob"], "subgroups": ["Contractors"]},
+       \{"name": "Pay Office", "users": ["cy", "dee"]}],
+     "resources": [\{"name": "payroll", "granted_to": ["Finance", "Pay Office"]}]}
+    """
+  stdout = """
+    To end the access of user "ann" to resource "payroll", make 1 removal:
+
+    1. Remove group "Contractors" from group "Finance"
+       Cuts "ann" > "Budget" > "Contractors" > "Finance" > "payroll"
+
+    Other resources that user "ann" loses: none
+
+    Groups that user "ann" is no longer in:
+       "Finance"
+       "Treasury"
+
+    Groups that other users are no longer in:
+       "Finance": "cy", "dee"
+       "Treasury": "cy"
+
+    Everyone else keeps exactly the access they have.
+
+    """
+  with_tool(() => {
+    expect run_command("- ann payroll", input: source) == CommandResult { stdout }
+  })
+}
+
+test "names those who drop out by two removals together, and none whom a circle keeps in"
+    with scenarios {
+  source = """
+    \{"users": ["ann", "bob", "cy"],
+     "groups": [\{"name": "A1", "users": ["ann"]},
+       \{"name": "A2", "users": ["ann"]},
+       \{"name": "B1", "users": ["ann"]},
+       \{"name": "B2", "users": ["ann"]},
+       \{"name": "East", "users": ["bob", "cy"], "subgroups": ["A1", "A2"]},
+       \{"name": "West", "users": ["bob"], "subgroups": ["B1", "B2"]},
+       \{"name": "Finance", "subgroups": ["East", "West", "Treasury"]},
+       \{"name": "Treasury", "users": ["cy"], "subgroups": ["Finance"]},
+       \{"name": "Pay Office", "users": ["bob"]}],
+     "resources": [\{"name": "payroll", "granted_to": ["Finance", "Pay Office"]}]}
+    """
+  stdout = """
+    To end the access of user "ann" to resource "payroll", make 2 removals:
+
+    1. Remove group "East" from group "Finance"
+       Cuts "ann" > "A1" > "East" > "Finance" > "payroll"
+    2. Remove group "West" from group "Finance"
+       Cuts "ann" > "B1" > "West" > "Finance" > "payroll"
+
+    Other resources that user "ann" loses: none
+
+    Groups that user "ann" is no longer in:
+       "Finance"
+       "Treasury"
+
+    Groups that other users are no longer in:
+       "Finance": "bob"
+       "Treasury": "bob"
+
+    Everyone else keeps exactly the access they have.
+
+    """
+  with_tool(() => {
+    expect run_command("- ann payroll", input: source) == CommandResult { stdout }
+  })
+}

@@ -1,12 +1,13 @@
 // Puts a plan into words.
 import ./cut { Request }
 import ./directory { Directory }
+import ./dropouts { Dropouts }
 import ./explain { Explanation, Removal, explain, explains }
 import ./plan { Plan }
 import ./wording
 
-// Whether the text gives just this plan's removals and the person's other losses, and says so if
-// the plan may not be shortest.
+// Whether the text gives just this plan's removals and their effects, and says so if the plan may
+// not be shortest.
 pub spec fn reports(directory: Directory, request: Request, plan: Plan, text: [u8]) -> Bool {
   any explanation: Explanation {
     explains(directory, request, plan.removed, explanation)
@@ -29,6 +30,7 @@ fn in_words(directory: Directory, request: Request, explanation: Explanation) ->
   proved require every removal in explanation.removals { is_known(directory, removal) }
   proved require are_known(directory, explanation.resources),
     are_known(directory, explanation.groups)
+  proved require every each in explanation.dropouts { is_known_group(directory, each) }
   claim result == wording.whole(directory, request, explanation)
 
   person = directory.nodes[request.person].label()
@@ -42,6 +44,7 @@ fn in_words(directory: Directory, request: Request, explanation: Explanation) ->
   text.add(steps(directory, explanation.removals))
   text.add(section(directory, "Other resources that {person} loses", explanation.resources))
   text.add(section(directory, "Groups that {person} is no longer in", explanation.groups))
+  text.add(dropout_section(directory, explanation.dropouts))
   text + "\nEveryone else keeps exactly the access they have.\n"
 }
 
@@ -60,17 +63,19 @@ fn step(directory: Directory, number: Int, removal: Removal) -> Text {
   claim result == wording.step(directory, number, removal)
 
   link = directory.links[removal.link]
+  before = names(directory, removal.before, " > ")
+  after = names(directory, removal.after, " > ")
   "{number}. Remove {directory.nodes[link.from].label()} from {directory.nodes[link.to].label()}\n"
-    + "   Cuts {chain(directory, removal.before)} > {chain(directory, removal.after)}\n"
+    + "   Cuts {before} > {after}\n"
 }
 
-fn chain(directory: Directory, nodes: [Size]) -> Text {
+fn names(directory: Directory, nodes: [Size], between: Str) -> Text {
   proved require are_known(directory, nodes)
-  claim result == wording.chain(directory, nodes)
+  claim result == wording.names(directory, nodes, between)
 
   var text = ""
   for at, node in nodes {
-    if at > 0 { text.add(" > ") }
+    if at > 0 { text.add(between) }
     text.add(directory.nodes[node].quoted_name())
   }
 
@@ -85,6 +90,27 @@ fn section(directory: Directory, title: Str, nodes: [Size]) -> Text {
   var text = "\n{title}:\n"
   for node in nodes { text.add("   {directory.nodes[node].quoted_name()}\n") }
   text
+}
+
+fn dropout_section(directory: Directory, dropouts: [Dropouts]) -> Text {
+  proved require every each in dropouts { is_known_group(directory, each) }
+  claim result == wording.dropout_section(directory, dropouts)
+
+  if dropouts.is_empty() { return "" }
+  var text = "\nGroups that other users are no longer in:\n"
+  for each in dropouts { text.add(dropout_line(directory, each)) }
+  text
+}
+
+fn dropout_line(directory: Directory, dropouts: Dropouts) -> Text {
+  proved require is_known_group(directory, dropouts)
+  claim result == wording.dropout_line(directory, dropouts)
+
+  "   {directory.nodes[dropouts.group].quoted_name()}: {names(directory, dropouts.users, ", ")}\n"
+}
+
+spec fn is_known_group(directory: Directory, dropouts: Dropouts) -> Bool {
+  dropouts.group < directory.nodes.size and are_known(directory, dropouts.users)
 }
 
 spec fn are_known(directory: Directory, nodes: [Size]) -> Bool {

@@ -2,6 +2,7 @@
 import unicode
 import ./cut { Request }
 import ./directory { Directory, Node }
+import ./dropouts { Dropouts }
 import ./explain { Explanation, Removal }
 
 pub spec fn whole(directory: Directory, request: Request, explanation: Explanation) -> [u8] {
@@ -22,6 +23,7 @@ pub spec fn whole(directory: Directory, request: Request, explanation: Explanati
     + steps(directory, explanation.removals)
     + section(directory, "Other resources that " + person + " loses", explanation.resources)
     + section(directory, "Groups that " + person + " is no longer in", explanation.groups)
+    + dropout_section(directory, explanation.dropouts)
     + "\nEveryone else keeps exactly the access they have.\n"
 }
 
@@ -44,21 +46,31 @@ pub spec fn step(directory: Directory, number: Int, removal: Removal) -> [u8] {
     + " from "
     + label_at(directory, link.to)
     + "\n   Cuts "
-    + chain(directory, removal.before)
+    + names(directory, removal.before, " > ")
     + " > "
-    + chain(directory, removal.after)
+    + names(directory, removal.after, " > ")
     + "\n"
 }
 
-pub spec fn chain(directory: Directory, nodes: [Size]) -> [u8] {
+pub spec fn names(directory: Directory, nodes: [Size], between: [u8]) -> [u8] {
   last = nodes.last() else return []
   if nodes.size == 1 { return name_at(directory, last) }
-  chain(directory, nodes[..nodes.size - 1]) + " > " + name_at(directory, last)
+  names(directory, nodes[..nodes.size - 1], between) + between + name_at(directory, last)
 }
 
 pub spec fn section(directory: Directory, title: [u8], nodes: [Size]) -> [u8] {
   if nodes.is_empty() { return "\n" + title + ": none\n" }
   "\n" + title + ":\n" + nodes.flat_map(node => "   " + name_at(directory, node) + "\n")
+}
+
+pub spec fn dropout_section(directory: Directory, dropouts: [Dropouts]) -> [u8] {
+  if dropouts.is_empty() { return [] }
+  "\nGroups that other users are no longer in:\n"
+    + dropouts.flat_map(each => dropout_line(directory, each))
+}
+
+pub spec fn dropout_line(directory: Directory, dropouts: Dropouts) -> [u8] {
+  "   " + name_at(directory, dropouts.group) + ": " + names(directory, dropouts.users, ", ") + "\n"
 }
 
 spec fn label_at(directory: Directory, id: Int) -> [u8] {

@@ -178,6 +178,7 @@ def check(title, export, shortest, seconds=300):
     assert ran.returncode == 0, f"{title}: exit code {ran.returncode}: {ran.stderr}"
     count = carry_out(title, export, ran.stdout)
     assert count == shortest, f"{title}: {count} removals, not {shortest}"
+    return ran.stdout
 
 
 def check_limited(title, export, limit):
