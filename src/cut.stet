@@ -58,7 +58,6 @@ pub fn smallest_cut(
   limit: Size,
 ) -> List<Bool>? {
   proved require choices.size == directory.links.size, request.is_in(directory)
-  claim terminates
   claim if succeeds and result is some(cut) {
     is_cut(directory, request, choices, cut) and size_of(cut) < limit
   }

@@ -77,11 +77,34 @@ fn leavers(directory: Directory, removed: [Bool], person: Size) -> List<List<Siz
   (users, groups) = suspects(directory, removed, person)
   var users_of = List.filled(directory.nodes.size, List<Size>())
   if users.size <= groups.size {
-    for user in users {
-      for group in lost_by(directory, removed, user, :group) { users_of[group].push(user) }
+    for at, user in users {
+      invariant users_of.size == directory.nodes.size
+      invariant every group, listed in users_of {
+        listed == users[..at].filter(each => drops_out(directory, removed, person, each, group))
+      }
+
+      lost = lost_by(directory, removed, user, :group)
+      spec before = users_of
+      for done, group in lost {
+        invariant users_of.size == before.size
+        invariant every node, listed in users_of {
+          listed == if lost[..done].has(node) { before[node] + [user] } else { before[node] }
+        }
+
+        users_of[group].push(user)
+      }
     }
   } else {
-    for group in groups {
+    for at, group in groups {
+      invariant users_of.size == directory.nodes.size
+      invariant every node, listed in users_of {
+        if groups[..at].has(node) {
+          are_leavers(directory, removed, person, listed, node)
+        } else {
+          listed.is_empty()
+        }
+      }
+
       users_of[group] =
         lost_by(directory, removed, group, :user, :backward).filter(user => user != person)
     }
@@ -107,10 +130,38 @@ fn suspects(directory: Directory, removed: [Bool], person: Size) -> (List<Size>,
 
   var users = Set<Size>(), groups = Set<Size>()
   for link, is_removed in removed {
+    invariant every user in users { is_a(directory, user, :user) and user != person }
+    invariant every group in groups { is_a(directory, group, :group) }
+    invariant every user in 0..directory.nodes.size {
+      every group in 0..directory.nodes.size {
+        every done in 0..link {
+          if removed[done]
+              and is_a(directory, group, :group)
+              and breaks_at(directory, removed, person, done, user, group) {
+            users.has(user) and groups.has(group)
+          }
+        }
+      }
+    }
+
     if not is_removed { continue }
     risk = at_risk(directory, removed, person, link, :group)
     users.extend(risk.users)
     groups.extend(risk.targets)
+  }
+
+  proof {
+    prove every user in 0..directory.nodes.size {
+      every group in 0..directory.nodes.size {
+        if drops_out(directory, removed, person, user, group) {
+          users.has(user) and groups.has(group)
+        }
+      }
+    } by {
+      if not (users.has(user) and groups.has(group)) {
+        loss_needs_a_break(directory, removed, person, user, group)
+      }
+    }
   }
 
   (users.keys().sorted(), groups.keys())

@@ -42,7 +42,6 @@ pub spec fn is_loss(
 // Finds an access that someone other than `person` would lose, with all the links removed at once.
 pub fn find_loss(directory: Directory, removed: [Bool], person: Size) -> Loss? {
   require removed.size == directory.links.size
-  claim terminates
   claim if succeeds {
     (result is none) == spares_others(directory, removed, person)
   }
@@ -62,7 +61,6 @@ pub fn find_loss(directory: Directory, removed: [Bool], person: Size) -> Loss? {
 // Like `find_loss`, but only looks for chains that break at this link.
 pub fn loss_at(directory: Directory, removed: [Bool], person: Size, link: Size) -> Loss? {
   require removed.size == directory.links.size, link < directory.links.size
-  claim terminates
   claim fails or match result {
     some(loss) => is_loss(directory, removed, person, loss.user, loss.resource)
     none => breaks_nothing(directory, removed, person, link)

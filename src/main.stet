@@ -48,8 +48,10 @@ fn run(options: Options) -> Answer {
     }
   }
 
-  // Only a time limit makes it settle for less than a shortest plan.
-  claim if succeeds and options.time_limit is none { result.is_shortest }
+  // The search has the time limit that was asked for, or none.
+  claim before Stopwatch.new(limit) {
+    limit == options.time_limit.map(seconds => Duration.from_seconds(seconds.count))
+  }
 
   // It only fails if the export can't be read, or `answer` refuses it.
   claim fails == (io.reader_or_stdin failed _ or io.Reader.read_all failed _ or answer failed _)

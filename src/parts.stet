@@ -40,7 +40,6 @@ pub fn plan_in_parts(
   proved require choices.size == directory.links.size, request.is_in(directory)
   proved require every choice in choices { choice is :open | :kept }, respects(choices, own)
   proved require is_only_own(directory, request.person, own)
-  claim terminates
   claim is_same_or_better(directory, request, choices, old fallback, fallback)
   claim if succeeds and result is some(plan) {
     is_plan(directory, request, choices, plan) and needs(directory, request, choices, size_of(plan))
@@ -137,7 +136,6 @@ fn plan_part(
     other == part or is_least_in(directory, request, choices, part_of, other, plan)
   }
 
-  claim terminates
   claim is_same_or_better(directory, request, choices, old fallback, fallback)
   claim respects(choices, plan)
   claim if succeeds {

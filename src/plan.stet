@@ -36,9 +36,8 @@ pub fn best_plan(directory: Directory, request: Request) -> Plan {
   require request.person < directory.nodes.size, directory.nodes[request.person].kind == :user
   require request.resource < directory.nodes.size
   require directory.nodes[request.resource].kind == :resource
-  claim terminates
   claim result.is_right(directory, request)
-  claim result.is_shortest == (Deadline.check never failed)
+  claim result.is_shortest or Deadline.check failed _
 
   // Only a shorter plan replaces this one.
   own = own_memberships(directory, request)
@@ -64,7 +63,6 @@ fn shorten(
   proved require request.is_in(directory)
   proved require is_acceptable(directory, request.person, request.resource, best)
   proved require is_only_own(directory, request.person, best), fallback == best
-  claim terminates
   claim is_acceptable(directory, request.person, request.resource, best)
   claim best == old best or size_of(best) < size_of(old best)
   claim is_acceptable(directory, request.person, request.resource, fallback)

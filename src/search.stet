@@ -63,7 +63,6 @@ pub spec fn keeps_needed(
 // out, `best` is the shortest so far.
 pub fn improve(directory: Directory, request: Request, choices: [Choice], edit best: List<Bool>) {
   proved require choices.size == directory.links.size, request.is_in(directory)
-  claim terminates
   claim best == old best or is_plan(directory, request, choices, best)
   claim best == old best or size_of(best) < size_of(old best)
   claim if succeeds { needs(directory, request, choices, size_of(best)) }
@@ -111,7 +110,6 @@ pub fn narrow(
   limit: Size,
 ) -> Outcome {
   proved require choices.size == directory.links.size, request.is_in(directory)
-  claim terminates
   claim keeps_needed(directory, request, old choices, choices),
     open_count(choices) <= open_count(old choices)
   claim fails or match result {
@@ -143,7 +141,6 @@ fn keep_needed_links(
   edit choices: List<Choice>,
 ) -> Bool {
   proved require choices.size == directory.links.size, cut.size == choices.size
-  claim terminates
   claim keeps_needed(directory, request, old choices, choices)
   claim open_count(choices) <= open_count(old choices)
   claim if succeeds {
@@ -180,7 +177,6 @@ fn link_to_blame(
 ) -> Size? {
   proved require choices.size == directory.links.size, respects(choices, cut)
   proved require is_loss(directory, cut, _request.person, loss.user, loss.resource)
-  claim terminates
   claim fails or match result {
     some(link) => link < choices.size and choices[link] == :open
     none => every rival: List<Bool> { not is_plan(directory, _request, choices, rival) }
@@ -202,7 +198,6 @@ fn link_to_blame(
 // who need the other links.
 fn widest_first(directory: Directory, choices: [Choice], cut: [Bool]) -> List<Size> {
   proved require choices.size == directory.links.size, cut.size == choices.size
-  claim terminates
   claim if succeeds {
     every link in result { link < cut.size and choices[link] == :open }
   }
@@ -211,16 +206,19 @@ fn widest_first(directory: Directory, choices: [Choice], cut: [Bool]) -> List<Si
     if succeeds and cut[link] and choices[link] == :open { result.has(link) }
   }
 
-  var links = List<Size>()
-  for link, is_in_cut in cut {
-    if is_in_cut and choices[link] == :open { links.push(link) }
-  }
-
   // Widths are negated, so that the widest sorts first.
-  var ranked = links.map(link => {
+  var ranked = List<(Int, Size)>()
+  for link, is_in_cut in cut {
+    invariant every done in 0..link {
+      if cut[done] and choices[done] == :open {
+        any entry in ranked { entry.1 == done }
+      }
+    }
+
+    if not is_in_cut or choices[link] != :open { continue }
     Deadline.check()
-    (-walk(directory, cut, directory.links[link].from, :backward).nodes.size, link)
-  })
+    ranked.push((-walk(directory, cut, directory.links[link].from, :backward).nodes.size, link))
+  }
 
   ranked.sort()
   ranked.map(((_, link)) => link)

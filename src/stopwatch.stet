@@ -11,11 +11,17 @@ pub type Stopwatch {
 }
 
 pub fn Stopwatch.new(limit: Duration?) -> Stopwatch {
+  claim result.limit == limit
+
   Stopwatch { limit, started: none, has_given_notice: false }
 }
 
 pub Stopwatch is Deadline {
   fn check(edit self) {
+    // With no limit, it never stops the search.
+    claim @limit == old @limit
+    claim if @limit is none { succeeds }
+
     now = Clock.monotonic()
     started = @started else now
     @started = started
