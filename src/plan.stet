@@ -1,8 +1,5 @@
 // Chooses the memberships to remove.
-import ./chains {
-  beyond, beyond_is_closed, is_subset, leads, leads_on, leads_with_fewer_removed, link_leads,
-  stays_inside, subset_is_smaller,
-}
+import ./chains { leads, leads_on, link_leads, stays_inside }
 import ./cut { Choice, Request }
 import ./deadline { Deadline, OutOfTime }
 import ./directory { Directory, count_links }
@@ -11,7 +8,6 @@ import ./parts { plan_in_parts }
 import ./reach { walk }
 import ./rules {
   is_a, is_acceptable, is_only_own, is_shortest, leads_now, needs_each, prefers_own, size_of,
-  spares_others,
 }
 import ./search { improve, is_plan, narrow, same_plans }
 import ./trim { trimmed }

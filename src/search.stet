@@ -71,6 +71,8 @@ pub fn improve(directory: Directory, request: Request, choices: [Choice], edit b
   var pending: List<List<Choice>> = [copy choices]
   while not pending.is_empty() {
     invariant every branch in pending { decides(choices, branch) }
+
+    // This is why the search can be stopped at any point.
     invariant best == old best or is_plan(directory, request, choices, best)
     invariant every rival: List<Bool> {
       if is_plan(directory, request, choices, rival) and size_of(rival) < size_of(best) {

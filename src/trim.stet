@@ -1,7 +1,7 @@
 // Drops the removals that a plan can do without. A search that's stopped early may leave some.
 import ./chains {
-  beyond, beyond_is_closed, is_subset, leads, leads_on, leads_to_itself, leads_with_fewer_removed,
-  link_leads, stays_inside, subset_is_smaller,
+  beyond, beyond_is_closed, leads, leads_on, leads_to_itself, leads_with_fewer_removed, link_leads,
+  stays_inside,
 }
 import ./cut { Request }
 import ./directory { Directory }
@@ -29,7 +29,6 @@ pub fn trimmed(directory: Directory, request: Request, plan: [Bool]) -> List<Boo
     unmet_removals_are_spare(directory, request, plan, met)
     dead_ends_are_spare(directory, request, met, needed)
     fewer_removals_spare_others(directory, needed, plan, request.person)
-    subset_is_smaller(needed, plan)
   }
 
   needed

@@ -61,7 +61,5 @@ proof fn own_memberships_are_needed(directory: Directory, request: Request, own:
       if not rival[id] { link_leads(directory, rival, id) }
       leads_on(directory, rival, request.person, link.to, request.resource)
     }
-
-    subset_is_smaller(own, rival)
   }
 }

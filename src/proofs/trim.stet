@@ -49,6 +49,8 @@ proof fn dead_ends_are_spare(directory: Directory, request: Request, met: [Bool]
     }
   } by {
     leads_with_fewer_removed(directory, needed, met, request.person, link.from)
+
+    // The chain on from the link is still there, just as the one to it is.
     leads_with_fewer_removed(directory, needed, met, link.to, request.resource)
   }
 
