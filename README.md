@@ -3,7 +3,8 @@
 Finds the fewest group membership removals that end one user's access to one resource, and leave
 everyone else's access as it is. It prints a plan, and changes nothing.
 
-Build it with `stet release -o out/revplan`, and run it as `revplan EXPORT USER RESOURCE`:
+Build it with `stet release -o out/revplan`, and run it as
+`revplan [--time-limit SECONDS] EXPORT USER RESOURCE`:
 
     $ out/revplan examples/office.json ann payroll
     To end the access of user "ann" to resource "payroll", make 2 removals:
@@ -25,10 +26,33 @@ Build it with `stet release -o out/revplan`, and run it as `revplan EXPORT USER 
 Each removal is shown with one chain that only it cuts. If removing just the user's own memberships
 is as short as any plan, that's the one you get.
 
-It exits with 0 for a plan or if there's no access to end, 1 if the export has no such user or
-resource, 2 for a wrong command line or an export that's unreadable or invalid, and 3 if the plan
-couldn't be printed. A script should put `--` before EXPORT, or a name that begins with a dash is
-taken for an option, and `-h` prints the help and exits with 0.
+Other people keep every resource, but may drop out of a group. If any do, they're named after the
+user's own groups:
+
+    Groups that other users are no longer in:
+       "Finance": "cy", "dee"
+       "Treasury": "cy"
+
+It exits with 0 for a shortest plan or if there's no access to end, 1 if the export has no such user
+or resource, 2 for a wrong command line or an export that's unreadable or invalid, 3 if the plan
+couldn't be printed, and 4 for a plan that may not be shortest. A script should put `--` before
+EXPORT, or a name that begins with a dash is taken for an option, and `-h` prints the help and exits
+with 0.
+
+## A time limit
+
+The search can be slow. After 5 seconds it says so once, on standard error, and goes on until it has
+a shortest plan.
+
+With `--time-limit SECONDS`, it stops that many whole seconds after the export has been read. If it
+hasn't finished, it prints the shortest acceptable plan that it has found, exits with 4, and adds a
+last line:
+
+    The time limit ran out, so a shorter plan may exist.
+
+That plan is just as safe, and is never longer than removing each of the user's own memberships that
+leads to the resource. It may differ between runs. `--time-limit 0` does no search, and gives those
+memberships. Reading the export and writing the report don't count toward the limit.
 
 ## The export
 
@@ -53,12 +77,12 @@ A maximum flow gives the fewest removals that would cut every chain (src/cut.ste
 cost someone else an access (src/loss.stet), the search tries a membership that's to blame both
 ways, starting with those that have the most members behind them (src/search.stet). Conflicts are
 settled separately where the user's chains to them share no membership that could be removed
-(src/parts.stet).
+(src/parts.stet). If time runs out there (src/deadline.stet), the parts' plans aren't yet known to be
+safe together, so the plan has only the best part's, and the user's own memberships in the rest.
 
 With 100,000 users and a million memberships, a request for someone in 10 groups takes 1 to 3
 seconds and 100 MB, and one that needs 130 removals takes about 30 seconds. But the problem is
-NP-hard, and the search is exact and has no time limit, so it can run for longer than anyone would
-wait:
+NP-hard, and the search is exact, so with no time limit it can run for longer than anyone would wait:
 
 - **Time grows exponentially when dozens of the user's memberships lead to the resource,** and other
   people have it by the same groups. In random hierarchies of 5,000 users and 2,000 groups, 70 such
@@ -68,6 +92,9 @@ wait:
   meet in a group that has two ways on to the resource: 14 take 7 seconds, and each one doubles that.
 - Nesting that's thousands deep, and that someone else needs all of, takes quadratic time. A depth of
   5,000 takes 3 seconds, and 20,000 about a minute.
+
+Finding who drops out of groups (src/dropouts.stet) adds about a tenth of a second on that large
+export. It takes quadratic time if a removal lies between thousands of users and thousands of groups.
 
 ## What's proved
 
@@ -82,12 +109,15 @@ with chains of any length and any circles. `is_answer` in src/answer.stet joins 
 - The plan is for the user and the resource of exactly the given names. A valid export that has both
   is never refused.
 
-**The plan** (src/plan.stet, in the terms of src/rules.stet and src/chains.stet)
+**The plan** (src/plan.stet, in the terms of src/rules.stet and src/chains.stet), wherever the search
+is stopped
 - It removes only memberships, and afterward no chain leads from the user to the resource.
 - With all the removals applied together, every other user reaches exactly the resources that they
   did before.
-- No plan that does both is shorter.
-- If a plan of just the user's own memberships is as short, it's the one that's chosen.
+- No plan that does both is shorter, unless it's marked as stopped.
+- If a plan of just the user's own memberships is as short, it's the one that's chosen. So no plan
+  is longer than that.
+- It's only marked as stopped if the deadline stopped it, and a stopwatch with no limit never does.
 
 **The report** (src/explain.stet, and src/wording.stet for its text)
 - It lists each of the plan's removals once, and no others. It says "Nothing to remove" just when the
@@ -96,14 +126,19 @@ with chains of any length and any circles. `is_answer` in src/answer.stet joins 
   removal does.
 - The losses that it lists are exactly the other resources, and the groups, that the user reached
   before and doesn't afterward.
+- It names every other user who reached a group before and doesn't afterward, once for each such
+  group, and nobody else.
+- It ends with the line about the time limit just when the plan is marked as stopped.
 - A printed name never holds a line feed, an escape code or any other byte below a space.
 
 **The command** (src/main.stet)
 - Apart from its help, it prints nothing on standard output but that report, once. For a command line
-  that asks for a plan, it exits with 0 just when the whole report was written.
+  that asks for a plan, it exits with 0 or 4 just when the whole report was written, and with 0 only
+  if the plan isn't marked as stopped.
+- The stopwatch is given the command line's limit.
 - It answers every such command line, unless the export can't be read, is invalid or lacks a name.
 - It never panics: no index is out of range, no number overflows and no recursion is too deep.
-- Working out the answer always ends.
+- Working out the answer always ends, so long as reading the clock and writing the notice do.
 
 **Where the proofs stop.** They say nothing about how long the search takes, or about running out of
 memory. They rely on the claims of Stet's libraries, such as its JSON reader, and on the operating
@@ -116,10 +151,15 @@ the library's `Int.hex` returns.
 - That those types and words are the ones that this page shows.
 - Parsing the command line, choosing the file or standard input, the error messages, and which of the
   codes 1, 2 and 3 goes with each.
-- That the order of the export never affects the output.
+- That the search runs under that stopwatch, and stops soon after its limit. That a limit of 0 gives
+  the user's own memberships, that a stopped search gives the best plan that it found, and that one
+  which finishes in time prints what it would have anyway.
+- The notice after 5 seconds.
+- That the order of the export never affects the output of a search that finishes, and that lists are
+  in the order of their names.
 - That a printed name reads back as that name in JSON, and that the other characters which are unsafe
   for a terminal or don't show, such as direction marks and zero-width spaces, are escaped. Letters
   that only look alike, such as a Latin and a Cyrillic "a", are printed as they are.
 
-The tests also compare printed plans and losses with a slow model's on generated exports, and carry
+The tests also compare printed plans, losses and dropouts with a slow model's on generated exports, and carry
 out the built program's plans on large ones.
