@@ -138,7 +138,8 @@ is stopped
 - The stopwatch is given the command line's limit.
 - It answers every such command line, unless the export can't be read, is invalid or lacks a name.
 - It never panics: no index is out of range, no number overflows and no recursion is too deep.
-- Working out the answer always ends, so long as reading the clock and writing the notice do.
+- Working out the answer always ends, wherever it's stopped and even if it never is. That's proved
+  with a countdown in place of the clock (src/proofs/answer.stet).
 
 **Where the proofs stop.** They say nothing about how long the search takes, or about running out of
 memory. They rely on the claims of Stet's libraries, such as its JSON reader, and on the operating

@@ -1,11 +1,12 @@
 // All that the command works out, from the bytes of an export to the text of a plan.
-import cost
 import ./cut { Request }
-import ./deadline { Deadline }
+import ./deadline { Countdown, Deadline }
 import ./directory { Directory, Node }
 import ./export { BadExport, Export, spells }
 import ./plan { Plan, best_plan }
 import ./report { reports }
+
+part proofs/answer
 
 pub data NotInExport { node: Node }
 
@@ -34,10 +35,6 @@ spec fn reports_right_plan(directory: Directory, request: Request, given: Answer
 }
 
 pub fn answer(take source: List<u8>, user: Str, resource: Str) -> Answer {
-  // This covers the whole search. It reads the clock, so it also has to be shown not to wait.
-  claim terminates
-  claim cost.wait_time() <= 0s
-
   claim if succeeds { is_answer(old source, user, resource, result) }
   claim if succeeds { result.is_shortest or Deadline.check failed _ }
 

@@ -6,10 +6,15 @@ pub port Deadline {
   check() fails OutOfTime
 }
 
-type NoDeadline {}
+// For tests and proofs, a deadline that lets this many checks pass, or all of them.
+pub data Countdown { left: Size? }
 
-NoDeadline is Deadline {
-  fn check(self) {}
+pub Countdown is Deadline {
+  fn check(edit self) {
+    left = @left else return
+    if left == 0 { fail OutOfTime {} }
+    @left = left - 1
+  }
 }
 
-default Deadline = NoDeadline {}
+default Deadline = Countdown { left: none }

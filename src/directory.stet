@@ -33,8 +33,7 @@ pub type Directory {
   }
 
 pub fn Directory.new(take nodes: List<Node>, take links: List<Link>) -> Directory {
-  require nodes.size < 1 << 32
-  proved require every i in 0..links.size { can_link(nodes, links[i]) }
+  require nodes.size < 1 << 32, every i in 0..links.size { can_link(nodes, links[i]) }
   claim result.nodes == nodes, result.links == links
 
   var links_from = List.filled(nodes.size, List<Size>())

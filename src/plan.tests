@@ -1,3 +1,4 @@
+import ./deadline { Countdown }
 import ./model { fault_in, harm_in, own_memberships_in }
 import ./report
 import ./sketch { arrows_of, drawing_of, id_of, sketch, tangle }
@@ -114,17 +115,7 @@ test "each removal is explained by a real chain that no other removal cuts" {
   expect removals_on_chains(drawing, removals, printed) == removals
 }
 
-// Lets this many checks pass.
-type Countdown { left: Int }
-
-Countdown is Deadline {
-  fn check(edit self) {
-    if @left == 0 { fail OutOfTime {} }
-    @left -= 1
-  }
-}
-
-fn plan_within(checks: Int, drawn: Directory) -> Plan {
+fn plan_within(checks: Size, drawn: Directory) -> Plan {
   with Deadline = Countdown { left: checks } { best_plan(drawn, request_in(drawn)) }
 }
 
