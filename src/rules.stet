@@ -66,3 +66,23 @@ pub spec fn prefers_own(directory: Directory, person: Int, resource: Int, plan: 
     }
   }
 }
+
+pub spec fn any_leads(directory: Directory, removed: [Bool], groups: [Size], node: Int) -> Bool {
+  any group in groups { leads(directory, removed, group, node) }
+}
+
+// Whether each group leads to one of the resources that none of the others does.
+pub spec fn needs_each_group(
+  directory: Directory,
+  removed: [Bool],
+  groups: [Size],
+  resources: [Size],
+) -> Bool {
+  every group in groups {
+    any resource in resources {
+      every other in groups {
+        leads(directory, removed, other, resource) == (other == group)
+      }
+    }
+  }
+}
