@@ -75,6 +75,17 @@ pub fn Directory.no_links(self) -> List<Bool> {
 // How many links a set has.
 pub fn count_links(links: [Bool]) -> Size { links.count(is_flagged => is_flagged) }
 
+// The same nodes, each once and in order. For nodes of one kind, that's the order of their names.
+pub fn in_order(nodes: [Size]) -> List<Size> {
+  claim result.strictly_sorted((a, b) => a < b), result.size <= nodes.size
+  claim every node in result { nodes.has(node) }
+  claim every node in nodes { result.has(node) }
+
+  var ordered = nodes.sorted()
+  ordered.dedup()
+  ordered
+}
+
 // Such as `group "Domain Admins"`.
 pub fn Node.label(self) -> Text {
   claim result == wording.label(self)

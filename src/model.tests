@@ -110,6 +110,39 @@ pub fn dropouts_in(drawing: Str, plan: Str) -> List<Text> {
   found.sorted()
 }
 
+fn arrows_after(drawing: Str, plan: Str) -> List<Arrow> {
+  removals = arrows_in(plan)
+  arrows_in(drawing).filter(arrow => not removals.has(arrow))
+}
+
+// Each group that ann may be added to after the plan, and the lost resources that it gives back.
+pub fn offers_in(drawing: Str, plan: Str) -> Map<Text, List<Text>> {
+  lost = other_losses(drawing, plan)
+  var offers = Map<Text, List<Text>>()
+  for name in chains_from(arrows_in(drawing), "ann").keys().sorted() {
+    resources = resources_of(arrows_after(drawing, plan), name)
+    if name[0] is 'A'..='Z' and not resources.has("#pay") {
+      offers[name] = resources.filter(resource => lost.has(resource))
+    }
+  }
+
+  offers
+}
+
+// The wanted resources that these additions give back.
+pub fn given_by(offers: Map<Text, List<Text>>, wanted: [Text], groups: [Text]) -> List<Text> {
+  wanted.filter(resource => groups.any(group => offers[group].has(resource)))
+}
+
+// Tries every choice of additions, for the first of the fewest that give as much as all would.
+pub fn best_additions(offers: Map<Text, List<Text>>, wanted: [Text]) -> List<Text> {
+  most = given_by(offers, wanted, offers.keys())
+  var choices: List<List<Text>> = [[]]
+  for group, _ in offers { choices += choices.map(choice => choice + [group]) }
+  choices.retain(choice => given_by(offers, wanted, choice) == most)
+  choices.min_by(choice => (choice.size, choice[..])) else panic("all of them would do")
+}
+
 test "the model finds each kind of fault" {
   drawing = "ann>A ann>B A>C B>C C>D D>E E>#pay bob>D"
   expect fault_in(drawing, "C>D") is none

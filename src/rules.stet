@@ -67,6 +67,19 @@ pub spec fn prefers_own(directory: Directory, person: Int, resource: Int, plan: 
   }
 }
 
+// Whether the person may be added to this group, once these removals are made.
+pub spec fn is_allowed(
+  directory: Directory,
+  person: Int,
+  resource: Int,
+  removed: [Bool],
+  group: Int,
+) -> Bool {
+  is_a(directory, group, :group)
+    and leads_now(directory, person, group)
+    and not leads(directory, removed, group, resource)
+}
+
 pub spec fn any_leads(directory: Directory, removed: [Bool], groups: [Size], node: Int) -> Bool {
   any group in groups { leads(directory, removed, group, node) }
 }

@@ -72,3 +72,20 @@ pub fn tangle(seed: Int) -> Text {
   rng.shuffle(edit arrows)
   drawing_of(arrows)
 }
+
+// Ann has #pay through a team and a funnel, which give her other resources by way of eight groups.
+// Some of those are nested in circles, some lead back to #pay, and some she never reached.
+pub fn team(seed: Int) -> Text {
+  var rng = random.new(seed)
+  var arrows: List<Text> = ["ann>Team Team>#pay ann>A ann>B A>Hub B>Hub Hub>Top Top>#pay bob>Team"]
+  ways = ["Team", "Team", "Top", "Top", "Hub", "bob"]
+  for group in 0..8 { arrows.push("{ways[rng.below(ways.size)]}>G{group}") }
+  for _ in 0..rng.below(5) { arrows.push("G{rng.below(8)}>G{rng.below(8)}") }
+  for _ in 0..rng.below(3) { arrows.push("G{rng.below(8)}>{ways[rng.below(5)]}") }
+  for resource in 0..8 {
+    for _ in 0..(1 + rng.below(3)) { arrows.push("G{rng.below(8)}>#r{resource}") }
+  }
+
+  rng.shuffle(edit arrows)
+  drawing_of(arrows)
+}
