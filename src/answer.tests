@@ -1,8 +1,10 @@
 // The claims take the export's types and the report's wording on trust. These tests write the JSON
 // by hand, and read the plan as a person would.
 import ./directory { Kind }
-import ./model { dropouts_in, fault_in, other_losses }
-import ./sketch { kind_of, tangle }
+import ./model {
+  best_additions, dropouts_in, fault_in, given_by, givers_in, harm_in, offers_in, other_losses,
+}
+import ./sketch { kind_of, tangle, team }
 
 fn json_list(names: [Text]) -> Text { "[{names.map(name => "\"{name}\"").join(", ")}]" }
 
@@ -31,7 +33,7 @@ fn json_of(drawing: Str) -> Text {
 
 test "the printed removals, losses and dropouts match the model, from the export's text" {
   drawing = tangle(each(0..100))
-  printed = answer(json_of(drawing).into_bytes(), "ann", "#pay").text.replace("\"", "")
+  printed = answer(json_of(drawing).into_bytes(), "ann", "#pay", :named([])).text.replace("\"", "")
 
   var removals = List<Text>(), losses = List<Text>(), heading: Kind? = none
   var dropouts = List<Text>()
@@ -65,9 +67,58 @@ test "the printed removals, losses and dropouts match the model, from the export
 test "a name that a user, a group and a resource share is looked up as the right kind" {
   source = `{"users": ["x"], "groups": [{"name": "x", "users": ["x"]}],`
     + `"resources": [{"name": "x", "granted_to": ["x"]}]}`
-  expect answer(source.into_bytes(), "x", "x").text.starts_with("""
+  expect answer(source.into_bytes(), "x", "x", :named([])).text.starts_with("""
     To end the access of user "x" to resource "x", make 1 removal:
 
     1. Remove user "x" from group "x"
     """)
+}
+
+// The lines of the paragraph that begins this way, without their indents.
+fn paragraph(printed: Str, start: Str) -> List<Text> {
+  found = printed.split_text("\n\n").first_where(each => each.starts_with(start)) else return []
+  found.lines().map(line => "{line.trim()}")
+}
+
+test "the printed additions, and what's still lost after them, match the model" {
+  drawing = team(each(0..100))
+  source = json_of(drawing).into_bytes()
+  plain = answer(source, "ann", "#pay", :named([])).text.replace("\"", "")
+  removals = paragraph(plain, "1. Remove").filter_map(line => {
+    [_, "Remove", _, member, _, _, outer] = line.words().list()[..] else return none
+    some("{member}>{outer}")
+  })
+
+  plan = removals.join(" ")
+  lost = other_losses(drawing, plan).filter(name => kind_of(name) == :resource)
+  wants_all = each(true, false)
+  names: List<Text> = if wants_all { lost } else { lost.first_items(3) }
+  given = answer(source, "ann", "#pay", if wants_all { :all } else { :named(names) })
+  printed = given.text.replace("\"", "")
+  for start in ["1. Remove", "Groups that other"] {
+    expect paragraph(printed, start) == paragraph(plain, start)
+  }
+
+  offers = offers_in(drawing, plan)
+  added = best_additions(offers, names)
+  var steps = List<Text>()
+  for at, group in added {
+    steps.push("{removals.size + at + 1}. Add user ann to group {group}")
+    steps.push("Gives back {offers[group].join(", ")}")
+  }
+
+  expect paragraph(printed, "{removals.size + 1}. Add") == steps
+
+  stranded = names
+    .filter(name => not given_by(offers, names, added).has(name))
+    .map(name => "{name}: {givers_in(drawing, name).join(", ")}")
+  expect paragraph(printed, "Resources that").filter(line => not line.ends_with("them:"))
+    == stranded
+  expect given.is_shortest and given.has_stranded == not stranded.is_empty()
+
+  // Her new groups are ones that she reached anyway, so the model can take them as made beforehand.
+  with_added = drawing + added.map(group => " ann>{group}").join("")
+  losses = paragraph(printed, "Other resources")[1..] + paragraph(printed, "Groups that user")[1..]
+  expect losses == other_losses(with_added, plan)
+  expect fault_in(drawing, plan) is none and harm_in(with_added, plan) is none
 }

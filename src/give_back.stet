@@ -24,6 +24,11 @@ pub fn Wanted.has(self, name: Str) -> Bool {
 // Unless `is_fewest`, time ran out, and fewer groups may do.
 pub data GiveBack { added: List<Size>, stranded: List<Size>, is_fewest: Bool }
 
+pub spec fn GiveBack.is_in(self, directory: Directory) -> Bool {
+  (every node in @added { node < directory.nodes.size })
+    and every node in @stranded { node < directory.nodes.size }
+}
+
 // Whether this is another resource, which the removals cost the person and which is wanted back.
 pub spec fn is_wanted(
   directory: Directory,

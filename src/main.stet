@@ -10,6 +10,7 @@ import system
 import ./answer { Answer, NotInExport, answer, is_answer }
 import ./deadline { Deadline }
 import ./export { BadExport }
+import ./give_back { Wanted }
 import ./stopwatch { Stopwatch }
 
 // Prints the fewest membership removals that end a user's access to a resource, and leave everyone
@@ -24,6 +25,8 @@ data Options {
 Options is cli.Cli {
   export as "EXPORT", user as "USER", resource as "RESOURCE", time_limit as "--time-limit SECONDS"
 }
+
+fn Options.wanted(self) -> Wanted { :named([]) }
 
 // A whole number, however large. One that a Duration can't hold is as good as forever.
 type Seconds { count: Int }
@@ -44,7 +47,7 @@ Seconds is FromText {
 fn run(options: Options) -> Answer {
   claim if succeeds {
     any io.Reader.read_all(_, _) returned source {
-      is_answer(source, options.user, options.resource, result)
+      is_answer(source, options.user, options.resource, options.wanted(), result)
     }
   }
 
@@ -55,14 +58,19 @@ fn run(options: Options) -> Answer {
 
   // It only fails if the export can't be read, or `answer` refuses it.
   claim fails == (io.reader_or_stdin failed _ or io.Reader.read_all failed _ or answer failed _)
-  claim before answer(source, user, resource) {
-    io.Reader.read_all returned source and user == options.user and resource == options.resource
+  claim before answer(source, user, resource, wanted) {
+    io.Reader.read_all returned source
+      and user == options.user
+      and resource == options.resource
+      and wanted == options.wanted()
   }
 
   input = io.reader_or_stdin(options.export.path())
   source = input.read_all()
   limit = options.time_limit.map(seconds => Duration.from_seconds(seconds.count))
-  with Deadline = Stopwatch(limit) { answer(source, options.user, options.resource) }
+  with Deadline = Stopwatch(limit) {
+    answer(source, options.user, options.resource, options.wanted())
+  }
 }
 
 fn report_error(exit_code: u8, message: Str) -> u8 {
@@ -75,7 +83,8 @@ fn main() -> u8 {
     any cli.read<Options>(_, _, _, _, _) returned options {
       any io.Reader.read_all(_, _) returned source {
         any run(_) returned given {
-          text == given.text and is_answer(source, options.user, options.resource, given)
+          text == given.text
+            and is_answer(source, options.user, options.resource, options.wanted(), given)
         }
       }
     }

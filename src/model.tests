@@ -129,6 +129,15 @@ pub fn offers_in(drawing: Str, plan: Str) -> Map<Text, List<Text>> {
   offers
 }
 
+// The groups that are granted the resource, and that ann reaches before the plan.
+pub fn givers_in(drawing: Str, resource: Str) -> List<Text> {
+  arrows = arrows_in(drawing)
+  chains_from(arrows, "ann")
+    .keys()
+    .filter(name => arrows.has(Arrow { from: name, to: resource }))
+    .sorted()
+}
+
 // The wanted resources that these additions give back.
 pub fn given_by(offers: Map<Text, List<Text>>, wanted: [Text], groups: [Text]) -> List<Text> {
   wanted.filter(resource => groups.any(group => offers[group].has(resource)))

@@ -1,4 +1,5 @@
 import ./deadline { Countdown }
+import ./give_back { GiveBack }
 import ./model { fault_in, harm_in, own_memberships_in }
 import ./report
 import ./sketch { arrows_of, drawing_of, id_of, sketch, tangle }
@@ -89,6 +90,8 @@ test "a tie goes to the person's own memberships after a conflict too" {
   expect plan_for(drawing) == "ann>A ann>B ann>C ann>D"
 }
 
+const nothing_back = GiveBack { added: [], stranded: [], is_fewest: true }
+
 // The removals that the printed chains go through, which all have to be real ones from ann to #pay.
 fn removals_on_chains(drawing: Str, removals: Str, printed: Str) -> Text {
   var explained = List<Text>()
@@ -111,7 +114,7 @@ test "each removal is explained by a real chain that no other removal cuts" {
   drawn = sketch(drawing)
   plan = best_plan(drawn, request_in(drawn))
   removals = arrows_of(drawn, plan.removed)
-  printed = report.describe(drawn, request_in(drawn), plan)
+  printed = report.describe(drawn, request_in(drawn), plan, nothing_back)
   expect removals_on_chains(drawing, removals, printed) == removals
 }
 
@@ -126,7 +129,7 @@ test "wherever the search is stopped, the plan is safe, says so, and is no longe
   expect arrows_of(drawn, plan.removed) == own_memberships_in(drawing)
   while not plan.is_shortest {
     removals = arrows_of(drawn, plan.removed)
-    printed = report.describe(drawn, request_in(drawn), plan)
+    printed = report.describe(drawn, request_in(drawn), plan, nothing_back)
     expect harm_in(drawing, removals) is none
     expect removals_on_chains(drawing, removals, printed) == removals
     expect printed.ends_with("they have.\nThe time limit ran out, so a shorter plan may exist.\n")

@@ -2,32 +2,43 @@
 import ./cut { Request }
 import ./directory { Directory }
 import ./dropouts { Dropouts }
-import ./explain { Explanation, Removal, explain, explains }
+import ./explain { Addition, Explanation, Removal, Stranded, explain, explains }
+import ./give_back { GiveBack }
 import ./plan { Plan }
 import ./wording
 
-// Whether the text gives just this plan's removals and their effects, and says so if the plan may
-// not be shortest.
-pub spec fn reports(directory: Directory, request: Request, plan: Plan, text: [u8]) -> Bool {
+// Whether the text gives just these removals and additions and their effects, and says so if either
+// may not be the fewest.
+pub spec fn reports(
+  directory: Directory,
+  request: Request,
+  plan: Plan,
+  given: GiveBack,
+  text: [u8],
+) -> Bool {
   any explanation: Explanation {
-    explains(directory, request, plan.removed, explanation)
-      and text == wording.whole(directory, request, explanation) + wording.caveat(plan.is_shortest)
+    explains(directory, request, plan.removed, given, explanation)
+      and text
+        == wording.whole(directory, request, explanation)
+          + wording.caveat(plan.is_shortest and given.is_fewest)
   }
 }
 
-pub fn describe(directory: Directory, request: Request, plan: Plan) -> Text {
-  proved require request.is_in(directory), plan.is_right(directory, request)
+pub fn describe(directory: Directory, request: Request, plan: Plan, given: GiveBack) -> Text {
+  proved require request.is_in(directory), plan.is_right(directory, request), given.is_in(directory)
   claim terminates
-  claim reports(directory, request, plan, result)
+  claim reports(directory, request, plan, given, result)
 
-  text = in_words(directory, request, explain(directory, request, plan.removed))
-  if plan.is_shortest { return text }
+  text = in_words(directory, request, explain(directory, request, plan.removed, given))
+  if plan.is_shortest and given.is_fewest { return text }
   text + "The time limit ran out, so a shorter plan may exist.\n"
 }
 
 fn in_words(directory: Directory, request: Request, explanation: Explanation) -> Text {
   proved require request.is_in(directory)
   proved require every removal in explanation.removals { is_known(directory, removal) }
+  proved require every each in explanation.additions { is_known_addition(directory, each) }
+  proved require every each in explanation.stranded { is_known_resource(directory, each) }
   proved require are_known(directory, explanation.resources),
     are_known(directory, explanation.groups)
   proved require every each in explanation.dropouts { is_known_group(directory, each) }
@@ -42,6 +53,8 @@ fn in_words(directory: Directory, request: Request, explanation: Explanation) ->
   count = explanation.removals.size.with_noun("removal", "removals")
   var text = "To end the access of {person} to {resource}, make {count}:\n\n"
   text.add(steps(directory, explanation.removals))
+  text.add(addition_section(directory, person, explanation.removals.size, explanation.additions))
+  text.add(stranded_section(directory, explanation.stranded))
   text.add(section(directory, "Other resources that {person} loses", explanation.resources))
   text.add(section(directory, "Groups that {person} is no longer in", explanation.groups))
   text.add(dropout_section(directory, explanation.dropouts))
@@ -67,6 +80,43 @@ fn step(directory: Directory, number: Int, removal: Removal) -> Text {
   after = names(directory, removal.after, " > ")
   "{number}. Remove {directory.nodes[link.from].label()} from {directory.nodes[link.to].label()}\n"
     + "   Cuts {before} > {after}\n"
+}
+
+fn addition_section(
+  directory: Directory,
+  person: Str,
+  removal_count: Size,
+  additions: [Addition],
+) -> Text {
+  proved require every each in additions { is_known_addition(directory, each) }
+  claim result == wording.addition_section(directory, person, removal_count, additions)
+
+  if additions.is_empty() { return "" }
+  var lines = ""
+  for index, addition in additions {
+    lines.add(addition_step(directory, person, removal_count + index + 1, addition))
+  }
+
+  count = additions.size.with_noun("addition", "additions")
+  "\nThen, to give back other access, make {count}:\n\n{lines}"
+}
+
+fn addition_step(directory: Directory, person: Str, number: Int, addition: Addition) -> Text {
+  proved require is_known_addition(directory, addition)
+  claim result == wording.addition_step(directory, person, number, addition)
+
+  "{number}. Add {person} to {directory.nodes[addition.group].label()}\n"
+    + "   Gives back {names(directory, addition.resources, ", ")}\n"
+}
+
+fn stranded_section(directory: Directory, stranded: [Stranded]) -> Text {
+  proved require every each in stranded { is_known_resource(directory, each) }
+  claim result == wording.stranded_section(directory, stranded)
+
+  if stranded.is_empty() { return "" }
+  var text = "\nResources that can't be given back, and the groups that gave them:\n"
+  for each in stranded { text.add(list_line(directory, each.resource, each.groups)) }
+  text
 }
 
 fn names(directory: Directory, nodes: [Size], between: Str) -> Text {
@@ -98,15 +148,23 @@ fn dropout_section(directory: Directory, dropouts: [Dropouts]) -> Text {
 
   if dropouts.is_empty() { return "" }
   var text = "\nGroups that other users are no longer in:\n"
-  for each in dropouts { text.add(dropout_line(directory, each)) }
+  for each in dropouts { text.add(list_line(directory, each.group, each.users)) }
   text
 }
 
-fn dropout_line(directory: Directory, dropouts: Dropouts) -> Text {
-  proved require is_known_group(directory, dropouts)
-  claim result == wording.dropout_line(directory, dropouts)
+fn list_line(directory: Directory, head: Size, nodes: [Size]) -> Text {
+  proved require head < directory.nodes.size, are_known(directory, nodes)
+  claim result == wording.list_line(directory, head, nodes)
 
-  "   {directory.nodes[dropouts.group].quoted_name()}: {names(directory, dropouts.users, ", ")}\n"
+  "   {directory.nodes[head].quoted_name()}: {names(directory, nodes, ", ")}\n"
+}
+
+spec fn is_known_addition(directory: Directory, addition: Addition) -> Bool {
+  addition.group < directory.nodes.size and are_known(directory, addition.resources)
+}
+
+spec fn is_known_resource(directory: Directory, stranded: Stranded) -> Bool {
+  stranded.resource < directory.nodes.size and are_known(directory, stranded.groups)
 }
 
 spec fn is_known_group(directory: Directory, dropouts: Dropouts) -> Bool {

@@ -3,7 +3,7 @@ import unicode
 import ./cut { Request }
 import ./directory { Directory, Node }
 import ./dropouts { Dropouts }
-import ./explain { Explanation, Removal }
+import ./explain { Addition, Explanation, Removal, Stranded }
 
 pub spec fn whole(directory: Directory, request: Request, explanation: Explanation) -> [u8] {
   person = label_at(directory, request.person)
@@ -21,6 +21,8 @@ pub spec fn whole(directory: Directory, request: Request, explanation: Explanati
     + decimal_with_commas(count)
     + (if count == 1 { " removal:\n\n" } else { " removals:\n\n" })
     + steps(directory, explanation.removals)
+    + addition_section(directory, person, count, explanation.additions)
+    + stranded_section(directory, explanation.stranded)
     + section(directory, "Other resources that " + person + " loses", explanation.resources)
     + section(directory, "Groups that " + person + " is no longer in", explanation.groups)
     + dropout_section(directory, explanation.dropouts)
@@ -52,6 +54,52 @@ pub spec fn step(directory: Directory, number: Int, removal: Removal) -> [u8] {
     + "\n"
 }
 
+pub spec fn addition_section(
+  directory: Directory,
+  person: [u8],
+  removal_count: Int,
+  additions: [Addition],
+) -> [u8] {
+  if additions.is_empty() { return [] }
+  "\nThen, to give back other access, make "
+    + decimal_with_commas(additions.size)
+    + (if additions.size == 1 { " addition:\n\n" } else { " additions:\n\n" })
+    + addition_steps(directory, person, removal_count, additions)
+}
+
+pub spec fn addition_steps(
+  directory: Directory,
+  person: [u8],
+  removal_count: Int,
+  additions: [Addition],
+) -> [u8] {
+  last = additions.last() else return []
+  addition_steps(directory, person, removal_count, additions[..additions.size - 1])
+    + addition_step(directory, person, removal_count + additions.size, last)
+}
+
+pub spec fn addition_step(
+  directory: Directory,
+  person: [u8],
+  number: Int,
+  addition: Addition,
+) -> [u8] {
+  signed_decimal(number)
+    + ". Add "
+    + person
+    + " to "
+    + label_at(directory, addition.group)
+    + "\n   Gives back "
+    + names(directory, addition.resources, ", ")
+    + "\n"
+}
+
+pub spec fn stranded_section(directory: Directory, stranded: [Stranded]) -> [u8] {
+  if stranded.is_empty() { return [] }
+  "\nResources that can't be given back, and the groups that gave them:\n"
+    + stranded.flat_map(each => list_line(directory, each.resource, each.groups))
+}
+
 pub spec fn names(directory: Directory, nodes: [Size], between: [u8]) -> [u8] {
   last = nodes.last() else return []
   if nodes.size == 1 { return name_at(directory, last) }
@@ -66,11 +114,11 @@ pub spec fn section(directory: Directory, title: [u8], nodes: [Size]) -> [u8] {
 pub spec fn dropout_section(directory: Directory, dropouts: [Dropouts]) -> [u8] {
   if dropouts.is_empty() { return [] }
   "\nGroups that other users are no longer in:\n"
-    + dropouts.flat_map(each => dropout_line(directory, each))
+    + dropouts.flat_map(each => list_line(directory, each.group, each.users))
 }
 
-pub spec fn dropout_line(directory: Directory, dropouts: Dropouts) -> [u8] {
-  "   " + name_at(directory, dropouts.group) + ": " + names(directory, dropouts.users, ", ") + "\n"
+pub spec fn list_line(directory: Directory, head: Int, nodes: [Size]) -> [u8] {
+  "   " + name_at(directory, head) + ": " + names(directory, nodes, ", ") + "\n"
 }
 
 spec fn label_at(directory: Directory, id: Int) -> [u8] {
