@@ -17,7 +17,7 @@ None.
 - Being in a group isn't access. A plan may make other people drop out of a group, as long as they keep every resource.
 - The person's other losses are reported, and don't break ties. Nor does what can be given back: the removals are chosen first, even if others as few would need fewer additions.
 - An addition is allowed only into a group that the person reached before, and that doesn't lead to the resource after the removals.
-- Of several wrong `--give-back` names, one is reported: the first that the export lacks, or else the first that the person has no access to.
+- Of several wrong `--give-back` names, the first is reported.
 - If time runs out while the additions are searched for, they're the same ones that would have followed those removals with no search.
 - Names that only look alike, such as with a Latin and a Cyrillic "a", are accepted as different names.
 - SECONDS is written in digits alone, so "+3" is refused, and it may be of any size.

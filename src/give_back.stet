@@ -20,6 +20,13 @@ pub fn Wanted.has(self, name: Str) -> Bool {
   }
 }
 
+pub fn Wanted.names(self) -> List<Text> {
+  match self {
+    :all => []
+    :named(names) => names
+  }
+}
+
 // The groups to add the person to, and the wanted resources that no allowed addition gives back.
 // Unless `is_fewest`, time ran out, and fewer groups may do.
 pub data GiveBack { added: List<Size>, stranded: List<Size>, is_fewest: Bool }

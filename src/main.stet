@@ -1,4 +1,4 @@
-// revplan [--time-limit SECONDS] EXPORT USER RESOURCE
+// revplan [--time-limit SECONDS] [--give-back-all | --give-back NAME...] EXPORT USER RESOURCE
 //
 // Prints a plan, and changes nothing.
 must be proved
@@ -7,7 +7,7 @@ must not panic
 import cli
 import io
 import system
-import ./answer { Answer, NotInExport, answer, is_answer }
+import ./answer { Answer, NoAccess, NotInExport, answer, is_answer }
 import ./deadline { Deadline }
 import ./export { BadExport }
 import ./give_back { Wanted }
@@ -20,13 +20,23 @@ data Options {
   user: Text,              // whose access is to end
   resource: Text,          // what they're to lose
   time_limit: Seconds?,    // stop searching after this long, and print the best safe plan so far
+  give_back_all: Bool,     // add the user to groups that give back all else that they'd lose
+  give_back: List<Text>,   // give back just this resource, or each of several
 }
+  where not give_back_all or give_back.is_empty(), "use --give-back or --give-back-all, not both",
+    not give_back.has(resource), "--give-back can't name RESOURCE itself"
 
 Options is cli.Cli {
-  export as "EXPORT", user as "USER", resource as "RESOURCE", time_limit as "--time-limit SECONDS"
+  export as "EXPORT",
+  user as "USER",
+  resource as "RESOURCE",
+  time_limit as "--time-limit SECONDS",
+  give_back as "--give-back NAME"
 }
 
-fn Options.wanted(self) -> Wanted { :named([]) }
+fn Options.wanted(self) -> Wanted {
+  if @give_back_all { :all } else { :named(@give_back) }
+}
 
 // A whole number, however large. One that a Duration can't hold is as good as forever.
 type Seconds { count: Int }
@@ -94,19 +104,33 @@ fn main() -> u8 {
   claim never uses Stdout except [cli.read, cli.report, io.write_stdout]
 
   // No request is skipped, an answer is always printed, and a script can tell by the exit code
-  // whether it all was, and whether the plan is a shortest one.
+  // whether it all was, whether a named resource can't be given back, and whether the plan is a
+  // shortest one.
   claim cli.read called
   claim after cli.read<Options>(_, _, _, _, _) returned options { run(options) called }
   claim after run(_) returned _ { io.write_stdout called }
-  claim if cli.read returned _ { (result == 0 or result == 4) == (io.write_stdout returned _) }
-  claim every run(_) returned given {
-    result == if io.write_stdout failed _ { 3 } else if given.is_shortest { 0 } else { 4 }
+  claim if cli.read returned _ { (result is 0 | 4 | 5) == (io.write_stdout returned _) }
+  claim every run(options) returned given {
+    result
+      == if io.write_stdout failed _ {
+        3
+      } else if given.has_stranded and not options.give_back_all {
+        5
+      } else if given.is_shortest {
+        0
+      } else {
+        4
+      }
   }
 
   options = cli.read<Options>("revplan") catch e { return cli.report(e) }
   given = run(options) catch e {
     return match e {
       NotInExport(missing) => report_error(1, "the export has no {missing.node.label()}")
+      NoAccess(named) => report_error(
+        1,
+        "can't give back {named.resource.label()}: {named.user.label()} has no access to it",
+      )
       BadExport(bad) => report_error(2, "invalid export: {bad.message}")
       io.Error(reason) => report_error(2, "{reason}")
     }
@@ -116,5 +140,6 @@ fn main() -> u8 {
     return report_error(3, "the plan wasn't printed in full: {e}")
   }
 
+  if given.has_stranded and not options.give_back_all { return 5 }
   if given.is_shortest { 0 } else { 4 }
 }

@@ -256,3 +256,295 @@ test "names those who drop out by two removals together, and none whom a circle 
     expect run_command("- ann payroll", input: source) == CommandResult { stdout }
   })
 }
+
+const clerks = """
+  \{"users": ["ann", "bob", "cy"],
+   "groups": [\{"name": "Clerks", "users": ["ann", "bob"]},
+     \{"name": "Treasury", "subgroups": ["Finance"]},
+     \{"name": "Finance", "subgroups": ["Clerks", "Treasury"]},
+     \{"name": "Wiki Readers", "subgroups": ["Staff"]},
+     \{"name": "Staff", "users": ["cy"], "subgroups": ["Finance"]},
+     \{"name": "Printers", "subgroups": ["Clerks"]},
+     \{"name": "Social", "subgroups": ["Clerks"]},
+     \{"name": "Auditors", "users": ["cy"]},
+     \{"name": "Cyclists", "users": ["ann"]}],
+   "resources": [\{"name": "payroll", "granted_to": ["Finance"]},
+     \{"name": "ledger", "granted_to": ["Treasury", "Finance", "Auditors"]},
+     \{"name": "wiki", "granted_to": ["Wiki Readers"]},
+     \{"name": "intranet", "granted_to": ["Staff"]},
+     \{"name": "printer", "granted_to": ["Printers"]},
+     \{"name": "shed", "granted_to": ["Cyclists"]}]}
+  """
+
+test "gives back all that it can, and says what it can't" with scenarios {
+  stdout = """
+    To end the access of user "ann" to resource "payroll", make 1 removal:
+
+    1. Remove user "ann" from group "Clerks"
+       Cuts "ann" > "Clerks" > "Finance" > "payroll"
+
+    Then, to give back other access, make 2 additions:
+
+    2. Add user "ann" to group "Printers"
+       Gives back "printer"
+    3. Add user "ann" to group "Staff"
+       Gives back "intranet", "wiki"
+
+    Resources that can't be given back, and the groups that gave them:
+       "ledger": "Finance", "Treasury"
+
+    Other resources that user "ann" loses:
+       "ledger"
+
+    Groups that user "ann" is no longer in:
+       "Clerks"
+       "Finance"
+       "Social"
+       "Treasury"
+
+    Everyone else keeps exactly the access they have.
+
+    """
+  with_tool(() => {
+    expect run_command("--give-back-all - ann payroll", input: clerks) == CommandResult { stdout }
+  })
+}
+
+test "a repeated name counts once, and one that isn't lost needs nothing" with scenarios {
+  stdout = """
+    To end the access of user "ann" to resource "payroll", make 1 removal:
+
+    1. Remove user "ann" from group "Clerks"
+       Cuts "ann" > "Clerks" > "Finance" > "payroll"
+
+    Then, to give back other access, make 1 addition:
+
+    2. Add user "ann" to group "Staff"
+       Gives back "intranet", "wiki"
+
+    Other resources that user "ann" loses:
+       "ledger"
+       "printer"
+
+    Groups that user "ann" is no longer in:
+       "Clerks"
+       "Finance"
+       "Printers"
+       "Social"
+       "Treasury"
+
+    Everyone else keeps exactly the access they have.
+
+    """
+  with_tool(() => {
+    expect run_command(
+      "--give-back wiki --give-back shed --give-back wiki - ann payroll",
+      input: clerks,
+    ) == CommandResult { stdout }
+  })
+}
+
+test "a named resource that can't be given back exits with 5, even if time ran out" with scenarios {
+  stdout = """
+    To end the access of user "ann" to resource "payroll", make 1 removal:
+
+    1. Remove user "ann" from group "Clerks"
+       Cuts "ann" > "Clerks" > "Finance" > "payroll"
+
+    Then, to give back other access, make 1 addition:
+
+    2. Add user "ann" to group "Printers"
+       Gives back "printer"
+
+    Resources that can't be given back, and the groups that gave them:
+       "ledger": "Finance", "Treasury"
+
+    Other resources that user "ann" loses:
+       "intranet"
+       "ledger"
+       "wiki"
+
+    Groups that user "ann" is no longer in:
+       "Clerks"
+       "Finance"
+       "Social"
+       "Staff"
+       "Treasury"
+       "Wiki Readers"
+
+    Everyone else keeps exactly the access they have.
+    The time limit ran out, so a shorter plan may exist.
+
+    """
+  with_tool(() => {
+    expect run_command(
+      "--time-limit 0 --give-back printer --give-back ledger - ann payroll",
+      input: clerks,
+    ) == CommandResult { exit_code: 5, stdout }
+  })
+}
+
+const depots = """
+  \{"users": ["ann", "bob", "cy"],
+   "groups": [\{"name": "Clerks", "users": ["ann", "bob"]},
+     \{"name": "Archive", "subgroups": ["Clerks"]},
+     \{"name": "West", "subgroups": ["Clerks", "Depot"]},
+     \{"name": "Depot", "subgroups": ["West"]},
+     \{"name": "East", "subgroups": ["Clerks"]}],
+   "resources": [\{"name": "payroll", "granted_to": ["Clerks"]},
+     \{"name": "e1", "granted_to": ["East", "Archive"]},
+     \{"name": "e2", "granted_to": ["East", "Archive"]},
+     \{"name": "e3", "granted_to": ["East"]},
+     \{"name": "w1", "granted_to": ["West", "Archive"]},
+     \{"name": "w2", "granted_to": ["West", "Archive"]},
+     \{"name": "w3", "granted_to": ["West"]},
+     \{"name": "maps", "granted_to": ["East", "West", "Archive"]}]}
+  """
+
+test "makes the fewest additions, and breaks a tie by name" with scenarios {
+  stdout = """
+    To end the access of user "ann" to resource "payroll", make 1 removal:
+
+    1. Remove user "ann" from group "Clerks"
+       Cuts "ann" > "Clerks" > "payroll"
+
+    Then, to give back other access, make 2 additions:
+
+    2. Add user "ann" to group "Depot"
+       Gives back "maps", "w1", "w2", "w3"
+    3. Add user "ann" to group "East"
+       Gives back "e1", "e2", "e3", "maps"
+
+    Other resources that user "ann" loses: none
+
+    Groups that user "ann" is no longer in:
+       "Archive"
+       "Clerks"
+
+    Everyone else keeps exactly the access they have.
+
+    """
+  with_tool(() => {
+    expect run_command("--give-back-all - ann payroll", input: depots) == CommandResult { stdout }
+  })
+}
+
+const contractors = """
+  \{"users": ["ann", "bob", "cy"],
+   "groups": [\{"name": "Clerks", "users": ["ann", "bob"]},
+     \{"name": "Budget", "users": ["ann"]},
+     \{"name": "Year End", "users": ["ann"]},
+     \{"name": "Tools", "subgroups": ["Clerks"]},
+     \{"name": "Contractors", "users": ["cy"], "subgroups": ["Budget", "Year End", "Tools"]},
+     \{"name": "Finance", "subgroups": ["Clerks", "Contractors"]},
+     \{"name": "Pay Office", "users": ["cy"]}],
+   "resources": [\{"name": "payroll", "granted_to": ["Finance", "Pay Office"]},
+     \{"name": "toolbox", "granted_to": ["Tools"]}]}
+  """
+
+test "a group is allowed if the removals cut it off from the resource" with scenarios {
+  stdout = """
+    To end the access of user "ann" to resource "payroll", make 2 removals:
+
+    1. Remove user "ann" from group "Clerks"
+       Cuts "ann" > "Clerks" > "Finance" > "payroll"
+    2. Remove group "Contractors" from group "Finance"
+       Cuts "ann" > "Budget" > "Contractors" > "Finance" > "payroll"
+
+    Then, to give back other access, make 1 addition:
+
+    3. Add user "ann" to group "Tools"
+       Gives back "toolbox"
+
+    Other resources that user "ann" loses: none
+
+    Groups that user "ann" is no longer in:
+       "Clerks"
+       "Finance"
+
+    Groups that other users are no longer in:
+       "Finance": "cy"
+
+    Everyone else keeps exactly the access they have.
+
+    """
+  with_tool(() => {
+    expect run_command("--give-back-all - ann payroll", input: contractors)
+      == CommandResult { stdout }
+  })
+}
+
+test "the same group isn't allowed after a stopped search's removals" with scenarios {
+  stdout = """
+    To end the access of user "ann" to resource "payroll", make 3 removals:
+
+    1. Remove user "ann" from group "Budget"
+       Cuts "ann" > "Budget" > "Contractors" > "Finance" > "payroll"
+    2. Remove user "ann" from group "Clerks"
+       Cuts "ann" > "Clerks" > "Finance" > "payroll"
+    3. Remove user "ann" from group "Year End"
+       Cuts "ann" > "Year End" > "Contractors" > "Finance" > "payroll"
+
+    Resources that can't be given back, and the groups that gave them:
+       "toolbox": "Tools"
+
+    Other resources that user "ann" loses:
+       "toolbox"
+
+    Groups that user "ann" is no longer in:
+       "Budget"
+       "Clerks"
+       "Contractors"
+       "Finance"
+       "Tools"
+       "Year End"
+
+    Everyone else keeps exactly the access they have.
+    The time limit ran out, so a shorter plan may exist.
+
+    """
+  with_tool(() => {
+    expect run_command("--time-limit 0 --give-back-all - ann payroll", input: contractors)
+      == CommandResult { exit_code: 4, stdout }
+  })
+}
+
+test "exit code 5 takes the place of 0, but not of 3" with scenarios {
+  with_tool(() => {
+    ran = run_command("--give-back ledger office.json ann payroll")
+    expect ran.exit_code == 5 and ran.stdout.ends_with("the access they have.\n")
+
+    process = start_command("--give-back ledger office.json ann payroll")
+    process.close_output()
+    expect process.wait_for_exit(1m) == 3
+  })
+}
+
+test "the report is as before if nothing that's wanted is lost" with scenarios {
+  with_tool(() => {
+    expect run_command("--give-back wiki office.json ann payroll")
+      == CommandResult { stdout: plan_for_ann }
+    for options in ["--give-back-all", "--give-back wiki", "--time-limit 0 --give-back-all"] {
+      expect run_command("{options} - cy payroll", input: clerks) == CommandResult {
+        stdout: "Nothing to remove: user \"cy\" has no access to resource \"payroll\".\n",
+      }
+    }
+  })
+}
+
+test "a wrong request to give back is refused, even if there's nothing to remove" with scenarios {
+  with_tool(() => {
+    for user in ["ann", "cy"] {
+      for options in ["--give-back payroll", "--give-back-all --give-back wiki"] {
+        ran = run_command("{options} - {user} payroll", input: clerks)
+        expect ran.exit_code == 2 and ran.stdout == "" and ran.stderr.contains("--give-back")
+      }
+
+      expect run_command("--give-back wiki --give-back Staff - {user} payroll", input: clerks)
+        == refused(1, `the export has no resource "Staff"`)
+    }
+
+    expect run_command("--give-back printer - cy payroll", input: clerks)
+      == refused(1, `can't give back resource "printer": user "cy" has no access to it`)
+  })
+}
