@@ -21,7 +21,7 @@ data Options {
   resource: Text,          // what they're to lose
   time_limit: Seconds?,    // stop searching after this long, and print the best safe plan so far
   give_back_all: Bool,     // add the user to groups that give back all else that they'd lose
-  give_back: List<Text>,   // give back just this resource, or each of several
+  give_back: List<Text>,   // give back just this resource
 }
   where not give_back_all or give_back.is_empty(), "use --give-back or --give-back-all, not both",
     not give_back.has(resource), "--give-back can't name RESOURCE itself"

@@ -151,6 +151,24 @@ def ring_of_conflicts(size):
     return export
 
 
+def team(gifts):
+    """Ann has pay by a team, which is in each of these groups. Each is paired with a resource."""
+    export = Export()
+    export.join("ann", "team")
+    export.grant("team", "pay")
+    for group, resource in gifts:
+        export.nest("team", group)
+        export.grant(group, resource)
+    return export
+
+
+def overlapping_groups(count):
+    """The removal is plain, but each resource comes by three groups that are drawn at random."""
+    rng = random.Random(count)
+    return team((f"g{group}", f"r{resource}")
+                for resource in range(3 * count) for group in rng.sample(range(count), 3))
+
+
 def run(title, export, options=(), seconds=300):
     with open("export.json", "w") as file:
         file.write(export.to_json())

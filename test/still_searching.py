@@ -5,19 +5,21 @@ import select
 import subprocess
 import time
 
-from exports import ring_of_conflicts
+from exports import overlapping_groups, ring_of_conflicts
 
-with open("export.json", "w") as file:
-    file.write(ring_of_conflicts(60).to_json())
-started = time.monotonic()
-search = subprocess.Popen([os.environ["PROGRAM"], "export.json", "ann", "pay"],
-                          stdout=subprocess.PIPE, stderr=subprocess.PIPE, text=True)
-try:
-    assert select.select([search.stderr], [], [], 7)[0], "it's silent after 7 seconds"
-    assert time.monotonic() - started >= 5, "it spoke before 5 seconds had passed"
-    time.sleep(1)
-    assert search.poll() is None, "it gave up"
-finally:
-    search.kill()
-assert search.communicate() == (
-    "", "revplan: still searching; --time-limit SECONDS gives a safe plan sooner\n")
+# The first is slow to find its removals, and the second its additions.
+for export, options in [(ring_of_conflicts(60), []), (overlapping_groups(300), ["--give-back-all"])]:
+    with open("export.json", "w") as file:
+        file.write(export.to_json())
+    started = time.monotonic()
+    search = subprocess.Popen([os.environ["PROGRAM"], *options, "export.json", "ann", "pay"],
+                              stdout=subprocess.PIPE, stderr=subprocess.PIPE, text=True)
+    try:
+        assert select.select([search.stderr], [], [], 7)[0], "it's silent after 7 seconds"
+        assert time.monotonic() - started >= 5, "it spoke before 5 seconds had passed"
+        time.sleep(1)
+        assert search.poll() is None, "it gave up"
+    finally:
+        search.kill()
+    assert search.communicate() == (
+        "", "revplan: still searching; --time-limit SECONDS gives a safe plan sooner\n")
