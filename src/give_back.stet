@@ -1,6 +1,8 @@
 // Chooses the groups to add the person to, so that they get back what the removals cost them.
-import ./chains { leads }
-import ./cover { Need }
+import ./chains {
+  beyond, beyond_is_closed, leads, leads_on, leads_with_fewer_removed, stays_inside,
+}
+import ./cover { Need, covers, is_used, meets, smallest_has_no_idle_group, takes }
 import ./cut { Request }
 import ./deadline { Deadline, OutOfTime }
 import ./directory { Directory, in_order }
@@ -9,6 +11,8 @@ import ./needs { are_needs, cover_in_parts }
 import ./quick { first_leading, quick_cover }
 import ./reach { walk }
 import ./rules { any_leads, is_a, is_allowed, leads_now, needs_each_group }
+
+part proofs/give_back
 
 // Which of the resources that the removals cost the person are to be given back.
 pub type Wanted = all | named(List<Text>)
@@ -129,20 +133,79 @@ pub fn give_back(
   claim result.is_right(directory, request, removed, wanted)
   claim result.is_fewest or Deadline.check failed _
 
-  lost = lost_by(directory, removed, request.person, :resource)
-    .filter(node => node != request.resource and wanted.has(directory.nodes[node].name))
+  lost = wanted_back(directory, request, removed, wanted)
   if lost.is_empty() { return GiveBack { added: [], stranded: [], is_fewest: true } }
 
   allowed = allowed_groups(directory, request, removed)
   first = first_leading(directory, removed, allowed)
-  stranded = lost.filter(resource => first[resource] >= allowed.size)
-  resources = lost.filter(resource => first[resource] < allowed.size)
-  added = fewest_groups(directory, request, removed, allowed, resources) catch OutOfTime(_) {
-    quick = quick_cover(directory, removed, allowed, resources)
-    return GiveBack { added: in_order(quick), stranded, is_fewest: false }
+  prove every node in 0..directory.nodes.size {
+    (first[node] < allowed.size) == can_give(directory, request, removed, node)
   }
 
-  GiveBack { added: in_order(added), stranded, is_fewest: true }
+  stranded = lost.filter(resource => first[resource] >= allowed.size)
+  resources = lost.filter(resource => first[resource] < allowed.size)
+  proof enough_is_giving_all(directory, request, removed, wanted, allowed, resources)
+  (added, is_fewest) = groups_for(directory, request, removed, allowed, resources)
+  prove is_enough(directory, request, removed, wanted, added)
+  GiveBack { added, stranded, is_fewest }
+}
+
+fn wanted_back(
+  directory: Directory,
+  request: Request,
+  removed: [Bool],
+  wanted: Wanted,
+) -> List<Size> {
+  proved require request.is_in(directory), removed.size == directory.links.size
+  claim result.strictly_sorted((a, b) => a < b),
+    every node in result { node < directory.nodes.size }
+  claim every node in 0..directory.nodes.size {
+    result.has(node) == is_wanted(directory, request, removed, wanted, node)
+  }
+
+  lost_by(directory, removed, request.person, :resource)
+    .filter(node => node != request.resource and wanted.has(directory.nodes[node].name))
+}
+
+// Allowed groups that lead to all the resources between them, and whether they're the fewest.
+fn groups_for(
+  directory: Directory,
+  request: Request,
+  removed: [Bool],
+  allowed: [Size],
+  resources: [Size],
+) -> (List<Size>, Bool) {
+  proved require request.is_in(directory), removed.size == directory.links.size
+  proved require lists_allowed(directory, request, removed, allowed)
+  proved require every resource in resources {
+    resource < directory.nodes.size and any_leads(directory, removed, allowed, resource)
+  }
+
+  claim result.1 or Deadline.check failed _
+  claim result.0.strictly_sorted((a, b) => a < b)
+  claim gives_all(directory, removed, allowed, resources, result.0)
+  claim every rival: List<Size> {
+    if gives_all(directory, removed, allowed, resources, rival) {
+      if result.1 { result.0.size <= rival.size } else { not is_part_of(rival, result.0) }
+    }
+  }
+
+  fewest = {
+    needs = needs_for(directory, request, removed, allowed, resources)
+    proof covering_is_giving_all(directory, removed, allowed, resources, needs)
+
+    // Nodes are numbered in the order of their names, so ties go by name.
+    groups = in_order(cover_in_parts(needs, directory.nodes.size))
+    proof smallest_has_no_idle_group(needs, groups)
+    prove every group in groups { allowed.has(group) }
+    groups
+  } catch OutOfTime(_) {
+    quick = in_order(quick_cover(directory, removed, allowed, resources))
+    proof no_part_gives_all(directory, removed, allowed, resources, quick)
+    return (quick, false)
+  }
+
+  (fewest, true)
 }
 
 // The groups that the person may be added to. The nearest come first, as they tend to give the
@@ -167,43 +230,69 @@ spec fn lists_allowed(
   }
 }
 
-// The fewest allowed groups that lead to all the resources between them. Nodes are numbered in the
-// order of their names, so ties go by name.
-fn fewest_groups(
+// For each resource, the allowed groups that lead to it.
+fn needs_for(
   directory: Directory,
   _request: Request,
   removed: [Bool],
   allowed: [Size],
   resources: [Size],
-) -> List<Size> {
+) -> List<Need> {
   proved require _request.is_in(directory), removed.size == directory.links.size
   proved require lists_allowed(directory, _request, removed, allowed)
-  proved require every resource in resources {
-    resource < directory.nodes.size and any_leads(directory, removed, allowed, resource)
-  }
-
-  claim if succeeds { gives_all(directory, removed, allowed, resources, result) }
-  claim every rival: List<Size> {
-    if succeeds and gives_all(directory, removed, allowed, resources, rival) {
-      result.size <= rival.size
-    }
+  proved require every resource in resources { resource < directory.nodes.size }
+  claim if succeeds {
+    are_needs_for(directory, removed, allowed, resources, result)
   }
 
   // An allowed group leads only to allowed groups, so the walks can leave out everyone else.
-  var is_candidate = List.filled(directory.nodes.size, false)
-  for group in allowed { is_candidate[group] = true }
+  candidates = Set.of(allowed)
   skipped =
-    List.filled_by(removed.size, id => removed[id] or not is_candidate[directory.links[id].from])
-
-  var needs = List<Need>()
-  for resource in resources {
-    Deadline.check()
-    needs.push(
-      walk(directory, skipped, resource, :backward).nodes.filter(node => is_candidate[node])
-    )
+    List.filled_by(removed.size, id => removed[id] or not candidates.has(directory.links[id].from))
+  prove every group in allowed {
+    every node in resources {
+      leads(directory, skipped, group, node) == leads(directory, removed, group, node)
+    }
+  } by {
+    allowed_chains_stay(directory, _request, removed, skipped, group, node)
   }
 
-  cover_in_parts(needs, directory.nodes.size)
+  var needs = List<Need>()
+  for at, resource in resources {
+    invariant are_needs_for(directory, removed, allowed, resources[..at], needs)
+
+    Deadline.check()
+    leading = walk(directory, skipped, resource, :backward).nodes
+    need = leading.filter(node => candidates.has(node))
+    prove is_need_for(directory, removed, allowed, resource, need)
+    needs.push(need)
+  }
+
+  needs
+}
+
+spec fn is_need_for(
+  directory: Directory,
+  removed: [Bool],
+  allowed: [Size],
+  resource: Int,
+  need: Need,
+) -> Bool {
+  (every group in need { allowed.has(group) }) and every group in allowed {
+    need.has(group) == leads(directory, removed, group, resource)
+  }
+}
+
+spec fn are_needs_for(
+  directory: Directory,
+  removed: [Bool],
+  allowed: [Size],
+  resources: [Size],
+  needs: [Need],
+) -> Bool {
+  needs.size == resources.size and every at, need in needs {
+    is_need_for(directory, removed, allowed, resources[at], need)
+  }
 }
 
 spec fn gives_all(

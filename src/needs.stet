@@ -1,9 +1,11 @@
 // Makes the search for a cover smaller. It drops the needs that others imply, and covers needs that
 // share no group separately, so that they add to the search's time and don't multiply it.
 import graph
-import ./cover { Need, covers, takes }
+import ./cover { Need, cover_is_no_smaller, covers, is_used, takes }
 import ./deadline { Deadline }
 import ./ties { first_smallest_cover }
+
+part proofs/needs
 
 // Returns the same groups as `first_smallest_cover`, though not in order.
 pub fn cover_in_parts(needs: [Need], node_count: Size) -> List<Size> {
@@ -11,12 +13,18 @@ pub fn cover_in_parts(needs: [Need], node_count: Size) -> List<Size> {
   claim if succeeds { covers(result, needs) and takes(needs, result.size) }
 
   essential = without_implied(needs)
-  part_of = split(essential, node_count)
+  parts = split(essential, node_count)
   var chosen = List<Size>()
-  for _, part in essential.group_by(need => part_of[need[0]]) {
-    chosen.append(first_smallest_cover(part))
+  for at, part in parts {
+    invariant parts_take(parts, at, chosen.size),
+      every done in 0..at { covers(chosen, parts[done]) }
+
+    groups = first_smallest_cover(part)
+    proof one_more_part(parts, at, chosen.size, groups.size)
+    chosen.append(groups)
   }
 
+  prove covers(chosen, essential)
   chosen
 }
 
@@ -39,17 +47,41 @@ fn without_implied(needs: [Need]) -> List<Need> {
   }
 
   var kept = List<Need>(), by_first_group = Map<Size, List<Need>>()
-  for need in needs.sorted_by(each => each.size) {
+  shortest_first = needs.sorted_by(need => need.size)
+  for at, need in shortest_first {
+    invariant every other in kept { needs.has(other) }
+    invariant every _, others in by_first_group {
+      every other in others { kept.has(other) }
+    }
+
+    invariant every done in 0..at {
+      any other in kept { implies(other, shortest_first[done]) }
+    }
+
     Deadline.check()
     if is_implied(need, by_first_group) { continue }
     kept.push(need)
     by_first_group.get_or_insert(need[0], []).push(need)
   }
 
+  prove every need in needs {
+    any other in kept { implies(other, need) }
+  }
+
   kept
 }
 
+spec fn implies(other: Need, need: Need) -> Bool {
+  every group in other { need.has(group) }
+}
+
 fn is_implied(need: Need, by_first_group: Map<Size, List<Need>>) -> Bool {
+  claim if result {
+    any _, others in by_first_group {
+      any other in others { implies(other, need) }
+    }
+  }
+
   groups = Set.of(need)
   for first in need {
     others = by_first_group.get(first) else continue
@@ -59,8 +91,31 @@ fn is_implied(need: Need, by_first_group: Map<Size, List<Need>>) -> Bool {
   false
 }
 
+// Divides the needs into as many parts as it can, so that no two parts share a group.
+fn split(needs: [Need], node_count: Size) -> List<List<Need>> {
+  proved require node_count < 1 << 32, are_needs(needs, node_count)
+  claim every need in needs {
+    any part in result { part.has(need) }
+  }
+
+  claim every part in result {
+    every need in part { needs.has(need) }
+  }
+
+  claim every at, part in result {
+    every earlier in 0..at {
+      every group: Size {
+        not (is_used(group, part) and is_used(group, result[earlier]))
+      }
+    }
+  }
+
+  part_of = number_parts(needs, node_count)
+  needs.group_by(need => part_of[need[0]]).values()
+}
+
 // Numbers each group's part. Two groups are in one part if they meet the same need.
-fn split(needs: [Need], node_count: Size) -> List<Size> {
+fn number_parts(needs: [Need], node_count: Size) -> List<Size> {
   proved require node_count < 1 << 32, are_needs(needs, node_count)
   claim result.size == node_count
   claim every need in needs {
@@ -68,8 +123,15 @@ fn split(needs: [Need], node_count: Size) -> List<Size> {
   }
 
   var sets = graph.UnionFind.new()
-  for need in needs {
-    for group in need { _ = sets.union(need[0], group) }
+  for at, need in needs {
+    invariant every done in 0..at { are_joined(sets, needs[done], needs[done].size) }
+
+    for joined, group in need {
+      invariant every done in 0..at { are_joined(sets, needs[done], needs[done].size) }
+      invariant are_joined(sets, need, joined)
+
+      _ = sets.union(need[0], group)
+    }
   }
 
   sets.labels(node_count)

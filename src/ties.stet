@@ -1,5 +1,5 @@
 // Breaks ties among the smallest covers.
-import ./cover { Need, cover_within, covers, groups_in, smallest_cover, takes, unmet }
+import ./cover { Need, cover_within, covers, groups_in, meets, smallest_cover, takes, unmet }
 import ./deadline { Deadline }
 
 // Of the smallest covers, returns the one that comes first once each has its groups in order. It
@@ -13,6 +13,10 @@ pub fn first_smallest_cover(needs: [Need]) -> List<Size> {
   var chosen = List<Size>(), others = smallest_cover(needs), left = copy needs
   var untried = groups_in(needs).keys().sorted()
   while not untried.is_empty() {
+    invariant covers(others, left), takes(needs, chosen.size + others.size)
+    invariant every need in needs { meets(chosen, need) or left.has(need) }
+    decreases untried.size
+
     Deadline.check()
     group = untried[0]
     rest = unmet(left, group)

@@ -1,13 +1,13 @@
 part of search
 
-// The most branches that a search can try, with this many open links.
-spec fn tree_size(open: Int) -> Int {
+// The most branches that a search can try, with this many decisions to make.
+pub spec fn tree_size(open: Int) -> Int {
   claim result >= 1
 
   if open <= 0 { 1 } else { 1 + 2 * tree_size(open - 1) }
 }
 
-proof fn tree_size_grows(fewer: Int, more: Int) {
+pub proof fn tree_size_grows(fewer: Int, more: Int) {
   require fewer <= more
   claim tree_size(fewer) <= tree_size(more)
 }

@@ -1,0 +1,101 @@
+part of give_back
+
+// An allowed group leads to no group that isn't allowed, so its chains use none of their links.
+proof fn allowed_chains_stay(
+  directory: Directory,
+  request: Request,
+  removed: [Bool],
+  skipped: [Bool],
+  group: Int,
+  node: Int,
+) {
+  require request.is_in(directory),
+    removed.size == directory.links.size,
+    skipped.size == removed.size
+  require every id, link in directory.links {
+    skipped[id]
+      == (removed[id]
+        or not is_allowed(directory, request.person, request.resource, removed, link.from))
+  }
+
+  require is_allowed(directory, request.person, request.resource, removed, group),
+    0 <= node < directory.nodes.size
+  claim leads(directory, skipped, group, node) == leads(directory, removed, group, node)
+
+  inside = beyond(directory, skipped, group)
+  beyond_is_closed(directory, skipped, group)
+  beyond_is_closed(directory, removed, group)
+  not_user = directory.nodes.map(each => each.kind != :user)
+  prove every link in directory.links {
+    if inside[link.from] {
+      is_allowed(directory, request.person, request.resource, removed, link.from)
+    }
+  } by {
+    stays_inside(directory, skipped, not_user, group, link.from)
+    leads_with_fewer_removed(directory, removed, skipped, group, link.from)
+    leads_with_fewer_removed(directory, directory.no_links(), skipped, group, link.from)
+    leads_on(directory, directory.no_links(), request.person, group, link.from)
+    leads_on(directory, removed, group, link.from, request.resource)
+  }
+
+  stays_inside(directory, removed, inside, group, node)
+  leads_with_fewer_removed(directory, removed, skipped, group, node)
+}
+
+// The additions that are enough are just the allowed groups that lead to all these resources.
+proof fn enough_is_giving_all(
+  directory: Directory,
+  request: Request,
+  removed: [Bool],
+  wanted: Wanted,
+  allowed: [Size],
+  resources: [Size],
+) {
+  require lists_allowed(directory, request, removed, allowed)
+  require every node in resources { node < directory.nodes.size }
+  require every node in 0..directory.nodes.size {
+    resources.has(node)
+      == (is_wanted(directory, request, removed, wanted, node)
+        and can_give(directory, request, removed, node))
+  }
+
+  claim every groups: List<Size> {
+    is_enough(directory, request, removed, wanted, groups)
+      == gives_all(directory, removed, allowed, resources, groups)
+  }
+}
+
+proof fn no_part_gives_all(
+  directory: Directory,
+  removed: [Bool],
+  allowed: [Size],
+  resources: [Size],
+  groups: [Size],
+) {
+  require needs_each_group(directory, removed, groups, resources)
+  claim every fewer: List<Size> {
+    if is_part_of(fewer, groups) { not gives_all(directory, removed, allowed, resources, fewer) }
+  }
+}
+
+proof fn covering_is_giving_all(
+  directory: Directory,
+  removed: [Bool],
+  allowed: [Size],
+  resources: [Size],
+  needs: [Need],
+) {
+  require are_needs_for(directory, removed, allowed, resources, needs)
+  require every group in allowed { group < directory.nodes.size }
+  require every resource in resources { any_leads(directory, removed, allowed, resource) }
+  claim are_needs(needs, directory.nodes.size)
+  claim every groups: List<Size> {
+    if every group in groups { allowed.has(group) } {
+      covers(groups, needs) == gives_all(directory, removed, allowed, resources, groups)
+    }
+  } by {
+    prove every at in 0..needs.size {
+      meets(groups, needs[at]) == any_leads(directory, removed, groups, resources[at])
+    }
+  }
+}
