@@ -4,6 +4,7 @@ import ./deadline { Countdown, Deadline }
 import ./directory { Directory, Node }
 import ./export { BadExport, Export, spells }
 import ./give_back { GiveBack, Wanted, give_back }
+import ./outcome { allowed_additions_are_safe, is_safe }
 import ./plan { Plan, best_plan }
 import ./reach { walk }
 import ./report { reports }
@@ -69,6 +70,7 @@ spec fn reports_right_plan(
   any plan: Plan {
     plan.is_right(directory, request) and any back: GiveBack {
       back.is_right(directory, request, plan.removed, wanted)
+        and is_safe(directory, request, plan.removed, back.added)
         and given.is_shortest == (plan.is_shortest and back.is_fewest)
         and given.has_stranded == (back.stranded.size > 0)
         and reports(directory, request, plan, back, given.text)
@@ -104,6 +106,7 @@ pub fn answer(take source: List<u8>, user: Str, resource: Str, wanted: Wanted) -
   check_access(directory, request.person, wanted.names())
   plan = best_plan(directory, request)
   back = give_back(directory, request, plan.removed, wanted)
+  proof allowed_additions_are_safe(directory, request, plan.removed, back.added)
   Answer {
     text: report.describe(directory, request, plan, back),
     is_shortest: plan.is_shortest and back.is_fewest,
