@@ -123,9 +123,7 @@ fn only_groups_of(rest: [Need], needs: [Need]) -> List<Need> {
   }
 
   useful = groups_in(rest)
-  narrowed = needs.map(need => need.filter(group => useful.has(group)))
-  proof weight_shrinks(narrowed, needs)
-  narrowed
+  needs.map(need => need.filter(group => useful.has(group)))
 }
 
 // How many needs each group meets.

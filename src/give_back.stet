@@ -2,7 +2,7 @@
 import ./chains {
   beyond, beyond_is_closed, leads, leads_on, leads_with_fewer_removed, stays_inside,
 }
-import ./cover { Need, covers, is_used, meets, smallest_has_no_idle_group, takes }
+import ./cover { Need, covers, smallest_has_no_idle_group }
 import ./cut { Request }
 import ./deadline { Deadline, OutOfTime }
 import ./directory { Directory, in_order }
@@ -10,7 +10,7 @@ import ./loss { lost_by }
 import ./needs { are_needs, cover_in_parts }
 import ./quick { first_leading, quick_cover }
 import ./reach { walk }
-import ./rules { any_leads, is_a, is_allowed, leads_now, needs_each_group }
+import ./rules { any_leads, is_a, is_allowed, leads_now }
 
 part proofs/give_back
 
@@ -197,11 +197,9 @@ fn groups_for(
     // Nodes are numbered in the order of their names, so ties go by name.
     groups = in_order(cover_in_parts(needs, directory.nodes.size))
     proof smallest_has_no_idle_group(needs, groups)
-    prove every group in groups { allowed.has(group) }
     groups
   } catch OutOfTime(_) {
     quick = in_order(quick_cover(directory, removed, allowed, resources))
-    proof no_part_gives_all(directory, removed, allowed, resources, quick)
     return (quick, false)
   }
 

@@ -24,7 +24,6 @@ pub fn cover_in_parts(needs: [Need], node_count: Size) -> List<Size> {
     chosen.append(groups)
   }
 
-  prove covers(chosen, essential)
   chosen
 }
 
@@ -47,15 +46,10 @@ fn without_implied(needs: [Need]) -> List<Need> {
   }
 
   var kept = List<Need>(), by_first_group = Map<Size, List<Need>>()
-  shortest_first = needs.sorted_by(need => need.size)
-  for at, need in shortest_first {
+  for need in needs.sorted_by(each => each.size) {
     invariant every other in kept { needs.has(other) }
     invariant every _, others in by_first_group {
       every other in others { kept.has(other) }
-    }
-
-    invariant every done in 0..at {
-      any other in kept { implies(other, shortest_first[done]) }
     }
 
     Deadline.check()
@@ -124,8 +118,6 @@ fn number_parts(needs: [Need], node_count: Size) -> List<Size> {
 
   var sets = graph.UnionFind.new()
   for at, need in needs {
-    invariant every done in 0..at { are_joined(sets, needs[done], needs[done].size) }
-
     for joined, group in need {
       invariant every done in 0..at { are_joined(sets, needs[done], needs[done].size) }
       invariant are_joined(sets, need, joined)

@@ -1,5 +1,5 @@
 // Finds groups that lead to some resources without a search, for when time has run out.
-import ./chains { leads, leads_on, leads_to_itself, link_leads, stays_inside }
+import ./chains { leads, leads_on, link_leads, stays_inside }
 import ./directory { Directory }
 import ./reach { walk }
 import ./rules { any_leads, needs_each_group }
@@ -30,10 +30,8 @@ pub fn quick_cover(
   first = first_leading(directory, removed, groups)
   var chosen = List<Size>(), given = Set<Size>()
   latest_first = resources.sorted_by(resource => -first[resource])
-  prove every resource in latest_first {
-    resources.has(resource) and resource < first.size and first[resource] < groups.size
-  }
 
+  // For each chosen group, the resource that only it leads to.
   spec var reasons: [Size] = []
   for at, resource in latest_first {
     invariant every node in 0..directory.nodes.size {
@@ -41,7 +39,6 @@ pub fn quick_cover(
     }
 
     invariant every done in 0..at { given.has(latest_first[done]) }
-    invariant every group in chosen { groups.has(group) }
     invariant reasons.size == chosen.size, every reason in reasons { resources.has(reason) }
     invariant every reason in reasons {
       every later in at..latest_first.size { first[latest_first[later]] <= first[reason] }
@@ -55,8 +52,6 @@ pub fn quick_cover(
 
     if given.has(resource) { continue }
     group = groups[first[resource]]
-    prove leads(directory, removed, group, resource) and not chosen.has(group)
-    prove every reason in reasons { first[resource] < first[reason] }
     prove every reason in reasons { not leads(directory, removed, group, reason) }
     given.extend(walk(directory, removed, group, :forward).nodes)
     chosen.push(group)
@@ -84,12 +79,10 @@ pub fn first_leading(directory: Directory, removed: [Bool], starts: [Size]) -> L
 
   var first: List<Size> = List.filled(directory.nodes.size, starts.size)
   for at, start in starts {
-    invariant first.size == directory.nodes.size, is_led_to(directory, removed, starts, first, at)
-    invariant every done in 0..at { first[starts[done]] <= done }
+    // This is why a later start can stop at the nodes that have been visited.
     invariant every id in 0..removed.size { is_followed(directory, removed, first, id) }
 
     var pending: List<Size> = [start]
-    proof leads_to_itself(directory, removed, start)
     while not pending.is_empty() {
       invariant first.size == directory.nodes.size,
         is_led_to(directory, removed, starts, first, at + 1)

@@ -71,13 +71,3 @@ spec fn has_only_groups_of(rest: [Need], needs: [Need], others: [Need]) -> Bool 
       and every group in needs[i] { others[i].has(group) == is_used(group, rest) }
   }
 }
-
-proof fn weight_shrinks(fewer: [Need], more: [Need]) {
-  require fewer.size == more.size, every i in 0..more.size { fewer[i].size <= more[i].size }
-  claim weight(fewer) <= weight(more)
-  claim if any i in 0..more.size { fewer[i].size < more[i].size } { weight(fewer) < weight(more) }
-
-  if more.size > 0 {
-    weight_shrinks(fewer[..more.size - 1], more[..more.size - 1])
-  }
-}

@@ -24,22 +24,16 @@ proof fn allowed_chains_stay(
 
   inside = beyond(directory, skipped, group)
   beyond_is_closed(directory, skipped, group)
-  beyond_is_closed(directory, removed, group)
-  not_user = directory.nodes.map(each => each.kind != :user)
   prove every link in directory.links {
     if inside[link.from] {
       is_allowed(directory, request.person, request.resource, removed, link.from)
     }
   } by {
-    stays_inside(directory, skipped, not_user, group, link.from)
     leads_with_fewer_removed(directory, removed, skipped, group, link.from)
-    leads_with_fewer_removed(directory, directory.no_links(), skipped, group, link.from)
     leads_on(directory, directory.no_links(), request.person, group, link.from)
-    leads_on(directory, removed, group, link.from, request.resource)
   }
 
   stays_inside(directory, removed, inside, group, node)
-  leads_with_fewer_removed(directory, removed, skipped, group, node)
 }
 
 // The additions that are enough are just the allowed groups that lead to all these resources.
@@ -65,19 +59,6 @@ proof fn enough_is_giving_all(
   }
 }
 
-proof fn no_part_gives_all(
-  directory: Directory,
-  removed: [Bool],
-  allowed: [Size],
-  resources: [Size],
-  groups: [Size],
-) {
-  require needs_each_group(directory, removed, groups, resources)
-  claim every fewer: List<Size> {
-    if is_part_of(fewer, groups) { not gives_all(directory, removed, allowed, resources, fewer) }
-  }
-}
-
 proof fn covering_is_giving_all(
   directory: Directory,
   removed: [Bool],
@@ -92,10 +73,6 @@ proof fn covering_is_giving_all(
   claim every groups: List<Size> {
     if every group in groups { allowed.has(group) } {
       covers(groups, needs) == gives_all(directory, removed, allowed, resources, groups)
-    }
-  } by {
-    prove every at in 0..needs.size {
-      meets(groups, needs[at]) == any_leads(directory, removed, groups, resources[at])
     }
   }
 }

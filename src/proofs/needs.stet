@@ -23,27 +23,16 @@ proof fn one_more_part(parts: [List<Need>], at: Int, count: Int, more: Int) {
   prove every rival: List<Size> {
     if every done in 0..(at + 1) { covers(rival, parts[done]) } { rival.size >= count + more }
   } by {
-    prove covers(rival, parts[at])
     cover_is_no_smaller(parts[at], more, rival.filter(group => is_used(group, parts[at])))
     rest = rival.filter(group => not is_used(group, parts[at]))
     prove every earlier in 0..at { covers(rest, parts[earlier]) } by {
-      prove covers(rival, parts[earlier])
       prove every need in parts[earlier] {
         every group in need {
           is_used(group, parts[earlier]) and not is_used(group, parts[at])
         }
       }
     }
-
-    parts_cover_is_no_smaller(parts, at, count, rest)
   }
-}
-
-proof fn parts_cover_is_no_smaller(parts: [List<Need>], end: Int, count: Int, rival: List<Size>) {
-  require end <= parts.size,
-    parts_take(parts, end, count),
-    every at in 0..end { covers(rival, parts[at]) }
-  claim rival.size >= count
 }
 
 // Whether the need's first `count` groups are in one set.

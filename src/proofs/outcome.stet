@@ -23,7 +23,6 @@ pub proof fn allowed_additions_are_safe(
     prove every group in added {
       if leads(directory, removed, group, node) { leads_now(directory, request.person, node) }
     } by {
-      leads_with_fewer_removed(directory, directory.no_links(), removed, group, node)
       leads_on(directory, directory.no_links(), request.person, group, node)
     }
   }
@@ -82,14 +81,6 @@ proof fn no_other_chain_is_made(
   prove every link in after.links { not inside[link.from] or inside[link.to] } by {
     prove is_linked(after, after.no_links(), link.from, link.to) and link.to != person
     leads_across(directory, removed, from, link.from, link.to)
-    prove every group in added {
-      if leads(directory, removed, group, link.from)
-          and is_linked(directory, removed, link.from, link.to) {
-        leads(directory, removed, group, link.to)
-      }
-    } by {
-      leads_across(directory, removed, group, link.from, link.to)
-    }
 
     beyond_is_closed(directory, removed, link.to)
   }
@@ -124,9 +115,6 @@ proof fn those_chains_are_made(
   stays_inside(directory, removed, inside, from, to)
   prove every group in added {
     if from == person and leads(directory, removed, group, to) { inside[to] }
-  } by {
-    leads_across(after, after.no_links(), from, from, group)
-    stays_inside(directory, removed, inside, group, to)
   }
 }
 
