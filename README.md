@@ -4,7 +4,7 @@ Finds the fewest group membership removals that end one user's access to one res
 everyone else's access as it is. It prints a plan, and changes nothing.
 
 Build it with `stet release -o out/revplan`, and run it as
-`revplan [--time-limit SECONDS] EXPORT USER RESOURCE`:
+`revplan [--time-limit SECONDS] [--give-back-all | --give-back NAME...] EXPORT USER RESOURCE`:
 
     $ out/revplan examples/office.json ann payroll
     To end the access of user "ann" to resource "payroll", make 2 removals:
@@ -34,10 +34,33 @@ user's own groups:
        "Treasury": "cy"
 
 It exits with 0 for a shortest plan or if there's no access to end, 1 if the export has no such user
-or resource, 2 for a wrong command line or an export that's unreadable or invalid, 3 if the plan
-couldn't be printed, and 4 for a plan that may not be shortest. A script should put `--` before
-EXPORT, or a name that begins with a dash is taken for an option, and `-h` prints the help and exits
-with 0.
+or resource or the user doesn't have one that `--give-back` names, 2 for a wrong command line or an
+export that's unreadable or invalid, 3 if the plan couldn't be printed, and 4 for a plan that may not
+be shortest. It's 5 in place of 0 or 4 if a resource that `--give-back` names can't be given back.
+
+A script should put `--` before EXPORT, and write `--give-back=NAME`, or a name that begins with a
+dash is taken for an option, and `-h` prints the help and exits with 0.
+
+## Giving back other access
+
+`--give-back-all` asks for every other resource that the removals cost the user. `--give-back NAME`,
+which may be repeated, asks for just those that it names. It can't name RESOURCE, and the two options
+can't be used together. The removals stay the same, and these sections follow them, unless empty:
+
+    Then, to give back other access, make 2 additions:
+
+    2. Add user "ann" to group "Printers"
+       Gives back "printer"
+    3. Add user "ann" to group "Staff"
+       Gives back "intranet", "wiki"
+
+    Resources that can't be given back, and the groups that gave them:
+       "ledger": "Finance", "Treasury"
+
+The user is only added to groups that they reached before, and that don't lead to RESOURCE once all the
+removals are made. You get the fewest such additions that give back all that's wanted and can be, and
+of equally few, those whose sorted names come first. They may bring back resources that you didn't
+name. The user's lists of losses then tell what's lost after the additions too.
 
 ## A time limit
 
@@ -50,9 +73,13 @@ last line:
 
     The time limit ran out, so a shorter plan may exist.
 
-That plan is just as safe, and is never longer than removing each of the user's own memberships that
-leads to the resource. It may differ between runs. `--time-limit 0` does no search, and gives those
+That plan is just as safe, and never has more removals than the user has memberships of their own that
+lead to the resource. It may differ between runs. `--time-limit 0` does no search, and gives those
 memberships. Reading the export and writing the report don't count toward the limit.
+
+The one limit and the one notice cover the search for additions too. If time runs out in either
+search, the additions may not be the fewest, but they give back just as much of what's wanted, and
+none can be spared.
 
 ## The export
 
@@ -96,6 +123,16 @@ NP-hard, and the search is exact, so with no time limit it can run for longer th
 Finding who drops out of groups (src/dropouts.stet) adds about a tenth of a second on that large
 export. It takes quadratic time if a removal lies between thousands of users and thousands of groups.
 
+Choosing additions (src/give_back.stet) is the set cover problem, which is NP-hard too. Resources that
+share no group are settled separately (src/needs.stet), each part by branch and bound (src/cover.stet,
+and src/ties.stet for the order of names). If time runs out, additions are chosen with no search,
+preferring the groups nearest the user (src/quick.stet).
+
+- With 100,000 users, 200 resources that have groups of their own add under a tenth of a second.
+- **Time grows exponentially when many groups overlap.** With three resources for each group, and each
+  resource granted to three groups at random, 60 groups take about a second, and 70 take 10.
+- Time and memory are quadratic if thousands of groups each lead to thousands of wanted resources.
+
 ## What's proved
 
 The proofs run from the bytes of the export to the text that's printed. They hold for every export,
@@ -107,11 +144,12 @@ with chains of any length and any circles. `is_answer` in src/answer.stet joins 
 - The directory that's searched has exactly the export's users, groups, resources, memberships and
   grants, each of them once.
 - The plan is for the user and the resource of exactly the given names. A valid export that has both
-  is never refused.
+  is only refused if a name to give back isn't a resource that the user has access to, and then it
+  always is.
 
-**The plan** (src/plan.stet, in the terms of src/rules.stet and src/chains.stet), wherever the search
+**The removals** (src/plan.stet, in the terms of src/rules.stet and src/chains.stet), wherever the search
 is stopped
-- It removes only memberships, and afterward no chain leads from the user to the resource.
+- The plan removes only memberships, and afterward no chain leads from the user to the resource.
 - With all the removals applied together, every other user reaches exactly the resources that they
   did before.
 - No plan that does both is shorter, unless it's marked as stopped.
@@ -119,24 +157,38 @@ is stopped
   is longer than that.
 - It's only marked as stopped if the deadline stopped it, and a stopwatch with no limit never does.
 
+**The additions** (src/give_back.stet and src/outcome.stet), wherever the search is stopped
+- Each is to a group that the user reached before, and that doesn't lead to the resource after the
+  removals.
+- In the directory with all the removals and additions made, the user doesn't reach the resource, or
+  any resource or group that they didn't before. Every other user has exactly the resources they had.
+- They give back every wanted resource that any such addition can.
+- No fewer would do after those removals, unless they're marked as stopped. That only happens if the
+  deadline stopped the search, and then none of them can be spared.
+
 **The report** (src/explain.stet, and src/wording.stet for its text)
 - It lists each of the plan's removals once, and no others. It says "Nothing to remove" just when the
   user has no access.
 - Each removal comes with a real chain from the user to the resource, which it cuts and no other
   removal does.
+- It lists each addition once, with exactly the resources that the removals cost the user and that the
+  group leads to afterward.
+- It lists exactly the wanted resources that can't be given back, each with exactly the groups that are
+  granted it and that the user reached before.
 - The losses that it lists are exactly the other resources, and the groups, that the user reached
-  before and doesn't afterward.
+  before and doesn't after the removals and additions.
 - It names every other user who reached a group before and doesn't afterward, once for each such
   group, and nobody else.
-- It ends with the line about the time limit just when the plan is marked as stopped.
+- It ends with the line about the time limit just when either search is marked as stopped.
 - A printed name never holds a line feed, an escape code or any other byte below a space.
 
 **The command** (src/main.stet)
 - Apart from its help, it prints nothing on standard output but that report, once. For a command line
-  that asks for a plan, it exits with 0 or 4 just when the whole report was written, and with 0 only
-  if the plan isn't marked as stopped.
+  that asks for a plan, it exits with 0, 4 or 5 just when the whole report was written. It's 5 just
+  when a named resource can't be given back, and 0 only if neither search is marked as stopped.
 - The stopwatch is given the command line's limit.
-- It answers every such command line, unless the export can't be read, is invalid or lacks a name.
+- It answers every such command line, unless the export can't be read, is invalid or lacks a name, or
+  the user has no access to a resource that's named to be given back.
 - It never panics: no index is out of range, no number overflows and no recursion is too deep.
 - Working out the answer always ends, wherever it's stopped and even if it never is. That's proved
   with a countdown in place of the clock (src/proofs/answer.stet).
@@ -151,10 +203,11 @@ the library's `Int.hex` returns.
 
 - That those types and words are the ones that this page shows.
 - Parsing the command line, choosing the file or standard input, the error messages, and which of the
-  codes 1, 2 and 3 goes with each.
+  codes 1, 2 and 3 goes with each. That the two options to give back want what this page says.
+- That of equally few additions, those whose names come first are chosen.
 - That the search runs under that stopwatch, and stops soon after its limit. That a limit of 0 gives
-  the user's own memberships, that a stopped search gives the best plan that it found, and that one
-  which finishes in time prints what it would have anyway.
+  the user's own memberships, that a stopped search gives the best removals that it found, and that
+  one which finishes in time prints what it would have anyway.
 - The notice after 5 seconds.
 - That the order of the export never affects the output of a search that finishes, and that lists are
   in the order of their names.
@@ -162,5 +215,5 @@ the library's `Int.hex` returns.
   for a terminal or don't show, such as direction marks and zero-width spaces, are escaped. Letters
   that only look alike, such as a Latin and a Cyrillic "a", are printed as they are.
 
-The tests also compare printed plans, losses and dropouts with a slow model's on generated exports, and carry
-out the built program's plans on large ones.
+The tests also compare printed removals, additions, losses and dropouts with a slow model's on
+generated exports, and carry out the built program's plans on large ones.
