@@ -46,7 +46,13 @@ fn without_implied(needs: [Need]) -> List<Need> {
   }
 
   var kept = List<Need>(), by_first_group = Map<Size, List<Need>>()
-  for need in needs.sorted_by(each => each.size) {
+  shortest_first = needs.sorted_by(need => need.size)
+  for at, need in shortest_first {
+    // Each need so far has been kept, or is implied by one that has.
+    invariant every done in 0..at {
+      any other in kept { implies(other, shortest_first[done]) }
+    }
+
     invariant every other in kept { needs.has(other) }
     invariant every _, others in by_first_group {
       every other in others { kept.has(other) }

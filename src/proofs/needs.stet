@@ -23,6 +23,8 @@ proof fn one_more_part(parts: [List<Need>], at: Int, count: Int, more: Int) {
   prove every rival: List<Size> {
     if every done in 0..(at + 1) { covers(rival, parts[done]) } { rival.size >= count + more }
   } by {
+    // The rival falls into a cover of this part, and a cover of the earlier ones.
+    prove covers(rival, parts[at])
     cover_is_no_smaller(parts[at], more, rival.filter(group => is_used(group, parts[at])))
     rest = rival.filter(group => not is_used(group, parts[at]))
     prove every earlier in 0..at { covers(rest, parts[earlier]) } by {
