@@ -34,7 +34,7 @@ pub spec fn is_answer(
         request.is_in(directory)
           and directory.nodes[request.person].name == user
           and directory.nodes[request.resource].name == resource
-          and has_each(directory, request.person, wanted.names())
+          and has_each(directory, request.person, wanted.resources.names())
           and reports_right_plan(directory, request, wanted, given)
       }
     }
@@ -89,7 +89,7 @@ pub fn answer(take source: List<u8>, user: Str, resource: Str, wanted: Wanted) -
   claim every parsed: Export {
     if spells(old source, parsed) and parsed.is_valid() {
       if parsed.users.has(user) and any each in parsed.resources { each.name == resource } {
-        succeeds or lacks_access(parsed, user, wanted.names())
+        succeeds or lacks_access(parsed, user, wanted.resources.names())
       } else {
         fails
       }
@@ -103,7 +103,7 @@ pub fn answer(take source: List<u8>, user: Str, resource: Str, wanted: Wanted) -
     resource: look_up(directory, Node { kind: :resource, name: resource }),
   }
 
-  check_access(directory, request.person, wanted.names())
+  check_access(directory, request.person, wanted.resources.names())
   plan = best_plan(directory, request)
   back = give_back(directory, request, plan.removed, wanted)
   proof allowed_additions_are_safe(directory, request, plan.removed, back.added)

@@ -33,7 +33,7 @@ fn json_of(drawing: Str) -> Text {
 
 test "the printed removals, losses and dropouts match the model, from the export's text" {
   drawing = tangle(each(0..100))
-  printed = answer(json_of(drawing).into_bytes(), "ann", "#pay", :named([])).text.replace("\"", "")
+  printed = answer(json_of(drawing).into_bytes(), "ann", "#pay", Wanted {}).text.replace("\"", "")
 
   var removals = List<Text>(), losses = List<Text>(), heading: Kind? = none
   var dropouts = List<Text>()
@@ -67,7 +67,7 @@ test "the printed removals, losses and dropouts match the model, from the export
 test "a name that a user, a group and a resource share is looked up as the right kind" {
   source = `{"users": ["x"], "groups": [{"name": "x", "users": ["x"]}],`
     + `"resources": [{"name": "x", "granted_to": ["x"]}]}`
-  expect answer(source.into_bytes(), "x", "x", :named([])).text.starts_with("""
+  expect answer(source.into_bytes(), "x", "x", Wanted {}).text.starts_with("""
     To end the access of user "x" to resource "x", make 1 removal:
 
     1. Remove user "x" from group "x"
@@ -83,7 +83,7 @@ fn paragraph(printed: Str, start: Str) -> List<Text> {
 test "the printed additions, and what's still lost after them, match the model" {
   drawing = team(each(0..100))
   source = json_of(drawing).into_bytes()
-  plain = answer(source, "ann", "#pay", :named([])).text.replace("\"", "")
+  plain = answer(source, "ann", "#pay", Wanted {}).text.replace("\"", "")
   removals = paragraph(plain, "1. Remove").filter_map(line => {
     [_, "Remove", _, member, _, _, outer] = line.words().list()[..] else return none
     some("{member}>{outer}")
@@ -93,14 +93,15 @@ test "the printed additions, and what's still lost after them, match the model" 
   lost = other_losses(drawing, plan).filter(name => kind_of(name) == :resource)
   wants_all = each(true, false)
   names: List<Text> = if wants_all { lost } else { lost.first_items(3) }
-  given = answer(source, "ann", "#pay", if wants_all { :all } else { :named(names) })
+  wanted = Wanted { resources: if wants_all { :all } else { :named(names) } }
+  given = answer(source, "ann", "#pay", wanted)
   printed = given.text.replace("\"", "")
   for start in ["1. Remove", "Groups that other"] {
     expect paragraph(printed, start) == paragraph(plain, start)
   }
 
   offers = offers_in(drawing, plan)
-  added = best_additions(offers, names)
+  added = best_additions(offers, names, [])
   var steps = List<Text>()
   for at, group in added {
     steps.push("{removals.size + at + 1}. Add user ann to group {group}")

@@ -14,29 +14,36 @@ import ./rules { any_leads, is_a, is_allowed, leads_now }
 
 part proofs/give_back
 
-// Which of the resources that the removals cost the person are to be given back.
-pub type Wanted = all | named(List<Text>)
+// Which of the resources and groups that the removals cost the person are to be given back.
+pub data Wanted { resources: Resources = :named([]), groups: List<Text> = [] }
 
-pub fn Wanted.has(self, name: Str) -> Bool {
+pub type Resources = all | named(List<Text>)
+
+pub fn Resources.has(self, name: Str) -> Bool {
   match self {
     :all => true
     :named(names) => names.has(name)
   }
 }
 
-pub fn Wanted.names(self) -> List<Text> {
+pub fn Resources.names(self) -> List<Text> {
   match self {
     :all => []
     :named(names) => names
   }
 }
 
-// The groups to add the person to, and the wanted resources that no allowed addition gives back.
-// Unless `is_fewest`, time ran out, and fewer groups may do.
-pub data GiveBack { added: List<Size>, stranded: List<Size>, is_fewest: Bool }
+pub data GiveBack {
+  added: List<Size>,     // All the groups to add the person to.
+  kept: List<Size>,      // Those of them that are wanted for their own sake.
+  barred: List<Size>,    // The wanted groups that can't be added, as they lead to the resource.
+  stranded: List<Size>,  // The wanted resources that no allowed addition gives back.
+  is_fewest: Bool,       // If not, time ran out, and fewer groups may do.
+}
 
 pub spec fn GiveBack.is_in(self, directory: Directory) -> Bool {
   (every node in @added { node < directory.nodes.size })
+    and (every node in @barred { node < directory.nodes.size })
     and every node in @stranded { node < directory.nodes.size }
 }
 
@@ -52,9 +59,45 @@ pub spec fn is_wanted(
     and node != request.resource
     and leads_now(directory, request.person, node)
     and not leads(directory, removed, request.person, node)
-    and match wanted {
+    and match wanted.resources {
       :all => true
       :named(names) => names.has(directory.nodes[node].name)
+    }
+}
+
+// Whether this is a named group that the removals cost the person.
+spec fn is_wanted_group(
+  directory: Directory,
+  request: Request,
+  removed: [Bool],
+  wanted: Wanted,
+  node: Int,
+) -> Bool {
+  is_a(directory, node, :group)
+    and leads_now(directory, request.person, node)
+    and not leads(directory, removed, request.person, node)
+    and wanted.groups.has(directory.nodes[node].name)
+}
+
+// Whether just the wanted groups that would give the resource back are barred, and just the other
+// wanted groups are kept. Both lists are in order.
+spec fn are_kept_and_barred(
+  directory: Directory,
+  request: Request,
+  removed: [Bool],
+  wanted: Wanted,
+  kept: [Size],
+  barred: [Size],
+) -> Bool {
+  kept.strictly_sorted((a, b) => a < b)
+    and barred.strictly_sorted((a, b) => a < b)
+    and (every node in kept { node < directory.nodes.size })
+    and (every node in barred { node < directory.nodes.size })
+    and every node in 0..directory.nodes.size {
+      is_asked = is_wanted_group(directory, request, removed, wanted, node)
+      leads_there = leads(directory, removed, node, request.resource)
+      kept.has(node) == (is_asked and not leads_there)
+        and barred.has(node) == (is_asked and leads_there)
     }
 }
 
@@ -93,8 +136,9 @@ pub spec fn is_enough(
   }
 }
 
-// Whether the additions are enough, and either the fewest or with none to spare, and whether just
-// the wanted resources that can't be given back are stranded. Both lists are in order.
+// Whether the additions have every kept group and are enough, and of all such are either the fewest
+// or with none to spare, and whether just the wanted resources that can't be given back are
+// stranded. Every list is in order.
 pub spec fn GiveBack.is_right(
   self,
   directory: Directory,
@@ -103,9 +147,11 @@ pub spec fn GiveBack.is_right(
   wanted: Wanted,
 ) -> Bool {
   @added.strictly_sorted((a, b) => a < b)
+    and are_kept_and_barred(directory, request, removed, wanted, @kept, @barred)
+    and includes(@added, @kept)
     and is_enough(directory, request, removed, wanted, @added)
     and (every rival: List<Size> {
-      if is_enough(directory, request, removed, wanted, rival) {
+      if includes(rival, @kept) and is_enough(directory, request, removed, wanted, rival) {
         if @is_fewest { @added.size <= rival.size } else { not is_part_of(rival, @added) }
       }
     })
@@ -116,6 +162,10 @@ pub spec fn GiveBack.is_right(
         == (is_wanted(directory, request, removed, wanted, node)
           and not can_give(directory, request, removed, node))
     }
+}
+
+spec fn includes(groups: [Size], part: [Size]) -> Bool {
+  every group in part { groups.has(group) }
 }
 
 // Whether `fewer` is just `groups` with one or more left out.
@@ -133,8 +183,11 @@ pub fn give_back(
   claim result.is_right(directory, request, removed, wanted)
   claim result.is_fewest or Deadline.check failed _
 
-  lost = wanted_back(directory, request, removed, wanted)
-  if lost.is_empty() { return GiveBack { added: [], stranded: [], is_fewest: true } }
+  (kept, barred) = kept_and_barred(directory, request, removed, wanted)
+  lost = wanted_back(directory, request, removed, wanted, kept)
+  if lost.is_empty() {
+    return GiveBack { added: kept, kept, barred, stranded: [], is_fewest: true }
+  }
 
   allowed = allowed_groups(directory, request, removed)
   first = first_leading(directory, removed, allowed)
@@ -145,26 +198,51 @@ pub fn give_back(
   stranded = lost.filter(resource => first[resource] >= allowed.size)
   resources = lost.filter(resource => first[resource] < allowed.size)
   proof enough_is_giving_all(directory, request, removed, wanted, allowed, resources)
-  (added, is_fewest) = groups_for(directory, request, removed, allowed, resources)
+  (others, is_fewest) = groups_for(directory, request, removed, allowed, resources)
+  added = in_order(kept + others)
   prove is_enough(directory, request, removed, wanted, added)
-  GiveBack { added, stranded, is_fewest }
+  GiveBack { added, kept, barred, stranded, is_fewest }
 }
 
+fn kept_and_barred(
+  directory: Directory,
+  request: Request,
+  removed: [Bool],
+  wanted: Wanted,
+) -> (List<Size>, List<Size>) {
+  proved require request.is_in(directory), removed.size == directory.links.size
+  claim are_kept_and_barred(directory, request, removed, wanted, result.0, result.1)
+
+  lost = lost_by(directory, removed, request.person, :group)
+    .filter(group => wanted.groups.has(directory.nodes[group].name))
+  if lost.is_empty() { return ([], []) }
+
+  leads_there = walk(directory, removed, request.resource, :backward).has
+  (lost.filter(group => not leads_there[group]), lost.filter(group => leads_there[group]))
+}
+
+// The wanted resources that the kept groups don't give back.
 fn wanted_back(
   directory: Directory,
   request: Request,
   removed: [Bool],
   wanted: Wanted,
+  kept: [Size],
 ) -> List<Size> {
   proved require request.is_in(directory), removed.size == directory.links.size
+  proved require every group in kept { group < directory.nodes.size }
   claim result.strictly_sorted((a, b) => a < b),
     every node in result { node < directory.nodes.size }
   claim every node in 0..directory.nodes.size {
-    result.has(node) == is_wanted(directory, request, removed, wanted, node)
+    result.has(node)
+      == (is_wanted(directory, request, removed, wanted, node)
+        and not any_leads(directory, removed, kept, node))
   }
 
+  first = first_leading(directory, removed, kept)
   lost_by(directory, removed, request.person, :resource)
-    .filter(node => node != request.resource and wanted.has(directory.nodes[node].name))
+    .filter(node => node != request.resource and wanted.resources.has(directory.nodes[node].name))
+    .filter(node => first[node] >= kept.size)
 }
 
 // Allowed groups that lead to all the resources between them, and whether they're the fewest.

@@ -35,7 +35,7 @@ Options is cli.Cli {
 }
 
 fn Options.wanted(self) -> Wanted {
-  if @give_back_all { :all } else { :named(@give_back) }
+  Wanted { resources: if @give_back_all { :all } else { :named(@give_back) } }
 }
 
 // A whole number, however large. One that a Duration can't hold is as good as forever.

@@ -143,11 +143,19 @@ pub fn given_by(offers: Map<Text, List<Text>>, wanted: [Text], groups: [Text]) -
   wanted.filter(resource => groups.any(group => offers[group].has(resource)))
 }
 
-// Tries every choice of additions, for the first of the fewest that give as much as all would.
-pub fn best_additions(offers: Map<Text, List<Text>>, wanted: [Text]) -> List<Text> {
+// The named groups that the plan costs ann, and that she may be added to.
+pub fn kept_in(drawing: Str, plan: Str, named: [Text]) -> List<Text> {
+  offers = offers_in(drawing, plan)
+  other_losses(drawing, plan).filter(name => named.has(name) and offers.has(name))
+}
+
+// Tries every choice of additions that has the kept groups, for the first of the fewest that give
+// as much as all would.
+pub fn best_additions(offers: Map<Text, List<Text>>, wanted: [Text], kept: [Text]) -> List<Text> {
   most = given_by(offers, wanted, offers.keys())
   var choices: List<List<Text>> = [[]]
   for group, _ in offers { choices += choices.map(choice => choice + [group]) }
+  choices.retain(choice => kept.all(group => choice.has(group)))
   choices.retain(choice => given_by(offers, wanted, choice) == most)
   choices.min_by(choice => (choice.size, choice[..])) else panic("all of them would do")
 }

@@ -90,7 +90,7 @@ test "a tie goes to the person's own memberships after a conflict too" {
   expect plan_for(drawing) == "ann>A ann>B ann>C ann>D"
 }
 
-const nothing_back = GiveBack { added: [], stranded: [], is_fewest: true }
+const nothing_back = GiveBack { added: [], kept: [], barred: [], stranded: [], is_fewest: true }
 
 // The removals that the printed chains go through, which all have to be real ones from ann to #pay.
 fn removals_on_chains(drawing: Str, removals: Str, printed: Str) -> Text {
