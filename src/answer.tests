@@ -2,7 +2,8 @@
 // by hand, and read the plan as a person would.
 import ./directory { Kind }
 import ./model {
-  best_additions, dropouts_in, fault_in, given_by, givers_in, harm_in, offers_in, other_losses,
+  best_additions, dropouts_in, fault_in, given_by, givers_in, harm_in, kept_in, offers_in,
+  other_losses,
 }
 import ./sketch { kind_of, tangle, team }
 
@@ -93,7 +94,12 @@ test "the printed additions, and what's still lost after them, match the model" 
   lost = other_losses(drawing, plan).filter(name => kind_of(name) == :resource)
   wants_all = each(true, false)
   names: List<Text> = if wants_all { lost } else { lost.first_items(3) }
-  wanted = Wanted { resources: if wants_all { :all } else { :named(names) } }
+
+  // These are all groups that she reaches now. The plan may or may not cost her each of them.
+  hers = other_losses(drawing, "ann>Team ann>A ann>B")
+  choice = each("", "G0 G1 G2 G3", "G6 G7 Hub Team Top")
+  groups = hers.filter(name => choice.words().has(name))
+  wanted = Wanted { resources: if wants_all { :all } else { :named(names) }, groups }
   given = answer(source, "ann", "#pay", wanted)
   printed = given.text.replace("\"", "")
   for start in ["1. Remove", "Groups that other"] {
@@ -101,11 +107,13 @@ test "the printed additions, and what's still lost after them, match the model" 
   }
 
   offers = offers_in(drawing, plan)
-  added = best_additions(offers, names, [])
+  kept = kept_in(drawing, plan, groups)
+  added = best_additions(offers, names, kept)
   var steps = List<Text>()
   for at, group in added {
     steps.push("{removals.size + at + 1}. Add user ann to group {group}")
-    steps.push("Gives back {offers[group].join(", ")}")
+    if kept.has(group) { steps.push("Keeps them in it, as asked") }
+    if not offers[group].is_empty() { steps.push("Gives back {offers[group].join(", ")}") }
   }
 
   expect paragraph(printed, "{removals.size + 1}. Add") == steps
@@ -119,7 +127,13 @@ test "the printed additions, and what's still lost after them, match the model" 
 
   // Her new groups are ones that she reached anyway, so the model can take them as made beforehand.
   with_added = drawing + added.map(group => " ann>{group}").join("")
-  losses = paragraph(printed, "Other resources")[1..] + paragraph(printed, "Groups that user")[1..]
+  losses =
+    paragraph(printed, "Other resources")[1..] + paragraph(printed, "Groups that user ann is")[1..]
   expect losses == other_losses(with_added, plan)
+
+  // She ends up in each named group, or else the report says why not.
+  barred = groups.filter(group => losses.has(group))
+  expect paragraph(printed, "Groups that user ann can't").filter(line => not line.ends_with(":"))
+    == barred
   expect fault_in(drawing, plan) is none and harm_in(with_added, plan) is none
 }

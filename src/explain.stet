@@ -15,8 +15,8 @@ part proofs/explain
 // to the resource.
 pub data Removal { link: Size, before: List<Size>, after: List<Size> }
 
-// A group to add the person to, and the lost resources that it gives back.
-pub data Addition { group: Size, resources: List<Size> }
+// A group to add the person to, whether it was named, and the lost resources that it gives back.
+pub data Addition { group: Size, is_kept: Bool, resources: List<Size> }
 
 // A resource that can't be given back, and the groups that gave it to the person.
 pub data Stranded { resource: Size, groups: List<Size> }
@@ -26,6 +26,7 @@ pub data Stranded { resource: Size, groups: List<Size> }
 pub data Explanation {
   removals: List<Removal>,
   additions: List<Addition>,
+  barred: List<Size>,
   stranded: List<Stranded>,
   resources: List<Size>,
   groups: List<Size>,
@@ -47,7 +48,8 @@ pub spec fn explains(
       }
     })
     and (every removal in explanation.removals { is_removal(directory, request, plan, removal) })
-    and are_additions(directory, request, plan, given.added, explanation.additions)
+    and are_additions(directory, request, plan, given, explanation.additions)
+    and explanation.barred == given.barred
     and are_stranded(directory, request, given.stranded, explanation.stranded)
     and are_losses(directory, request, plan, given.added, :resource, explanation.resources)
     and are_losses(directory, request, plan, given.added, :group, explanation.groups)
@@ -62,16 +64,18 @@ spec fn is_removal(directory: Directory, request: Request, plan: [Bool], removal
 }
 
 // Whether each added group comes with just the resources that the removals cost the person and that
-// it leads to, in order.
+// it leads to, in order, and just the kept groups are marked.
 spec fn are_additions(
   directory: Directory,
   request: Request,
   plan: [Bool],
-  added: [Size],
+  given: GiveBack,
   additions: [Addition],
 ) -> Bool {
-  additions.size == added.size and every at, addition in additions {
-    addition.group == added[at] and is_addition(directory, request, plan, addition)
+  additions.size == given.added.size and every at, addition in additions {
+    addition.group == given.added[at]
+      and addition.is_kept == given.kept.has(addition.group)
+      and is_addition(directory, request, plan, addition)
   }
 }
 
@@ -173,7 +177,8 @@ pub fn explain(
   is_back = first_leading(directory, plan, given.added).map(at => at < given.added.size)
   Explanation {
     removals,
-    additions: explain_additions(directory, request, plan, given.added),
+    additions: explain_additions(directory, request, plan, given),
+    barred: given.barred,
     stranded: explain_stranded(directory, request, given.stranded),
     resources: resources.filter(node => node != request.resource and not is_back[node]),
     groups: groups.filter(node => not is_back[node]),
@@ -185,17 +190,18 @@ fn explain_additions(
   directory: Directory,
   request: Request,
   plan: [Bool],
-  added: [Size],
+  given: GiveBack,
 ) -> List<Addition> {
   proved require request.is_in(directory), plan.size == directory.links.size
-  proved require every group in added { group < directory.nodes.size }
-  claim are_additions(directory, request, plan, added, result)
+  proved require given.is_in(directory)
+  claim are_additions(directory, request, plan, given, result)
 
   lost = Set.of(lost_by(directory, plan, request.person, :resource))
   var additions = List<Addition>()
-  for group in added {
+  for group in given.added {
     resources = walk(directory, plan, group, :forward).nodes.filter(node => lost.has(node))
-    additions.push(Addition { group, resources: in_order(resources) })
+    is_kept = given.kept.has(group)
+    additions.push(Addition { group, is_kept, resources: in_order(resources) })
   }
 
   additions

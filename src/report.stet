@@ -40,7 +40,8 @@ fn in_words(directory: Directory, request: Request, explanation: Explanation) ->
   proved require every each in explanation.additions { is_known_addition(directory, each) }
   proved require every each in explanation.stranded { is_known_resource(directory, each) }
   proved require are_known(directory, explanation.resources),
-    are_known(directory, explanation.groups)
+    are_known(directory, explanation.groups),
+    are_known(directory, explanation.barred)
   proved require every each in explanation.dropouts { is_known_group(directory, each) }
   claim result == wording.whole(directory, request, explanation)
 
@@ -54,6 +55,7 @@ fn in_words(directory: Directory, request: Request, explanation: Explanation) ->
   var text = "To end the access of {person} to {resource}, make {count}:\n\n"
   text.add(steps(directory, explanation.removals))
   text.add(addition_section(directory, person, explanation.removals.size, explanation.additions))
+  text.add(barred_section(directory, person, resource, explanation.barred))
   text.add(stranded_section(directory, explanation.stranded))
   text.add(section(directory, "Other resources that {person} loses", explanation.resources))
   text.add(section(directory, "Groups that {person} is no longer in", explanation.groups))
@@ -105,8 +107,18 @@ fn addition_step(directory: Directory, person: Str, number: Int, addition: Addit
   proved require is_known_addition(directory, addition)
   claim result == wording.addition_step(directory, person, number, addition)
 
-  "{number}. Add {person} to {directory.nodes[addition.group].label()}\n"
-    + "   Gives back {names(directory, addition.resources, ", ")}\n"
+  var text = "{number}. Add {person} to {directory.nodes[addition.group].label()}\n"
+  if addition.is_kept { text.add("   Keeps them in it, as asked\n") }
+  if addition.resources.is_empty() { return text }
+  text + "   Gives back {names(directory, addition.resources, ", ")}\n"
+}
+
+fn barred_section(directory: Directory, person: Str, resource: Str, barred: [Size]) -> Text {
+  proved require are_known(directory, barred)
+  claim result == wording.barred_section(directory, person, resource, barred)
+
+  if barred.is_empty() { return "" }
+  section(directory, "Groups that {person} can't be kept in, as they lead to {resource}", barred)
 }
 
 fn stranded_section(directory: Directory, stranded: [Stranded]) -> Text {

@@ -22,6 +22,7 @@ pub spec fn whole(directory: Directory, request: Request, explanation: Explanati
     + (if count == 1 { " removal:\n\n" } else { " removals:\n\n" })
     + steps(directory, explanation.removals)
     + addition_section(directory, person, count, explanation.additions)
+    + barred_section(directory, person, resource, explanation.barred)
     + stranded_section(directory, explanation.stranded)
     + section(directory, "Other resources that " + person + " loses", explanation.resources)
     + section(directory, "Groups that " + person + " is no longer in", explanation.groups)
@@ -89,9 +90,30 @@ pub spec fn addition_step(
     + person
     + " to "
     + label_at(directory, addition.group)
-    + "\n   Gives back "
-    + names(directory, addition.resources, ", ")
     + "\n"
+    + kept_line(addition.is_kept)
+    + gives_back_line(directory, addition.resources)
+}
+
+spec fn kept_line(is_kept: Bool) -> [u8] {
+  if not is_kept { return [] }
+  "   Keeps them in it, as asked\n"
+}
+
+spec fn gives_back_line(directory: Directory, resources: [Size]) -> [u8] {
+  if resources.is_empty() { return [] }
+  "   Gives back " + names(directory, resources, ", ") + "\n"
+}
+
+pub spec fn barred_section(
+  directory: Directory,
+  person: [u8],
+  resource: [u8],
+  barred: [Size],
+) -> [u8] {
+  if barred.is_empty() { return [] }
+  title = "Groups that " + person + " can't be kept in, as they lead to " + resource
+  section(directory, title, barred)
 }
 
 pub spec fn stranded_section(directory: Directory, stranded: [Stranded]) -> [u8] {
