@@ -1,7 +1,7 @@
 // All that the command works out, from the bytes of an export to the text of a plan.
 import ./cut { Request }
 import ./deadline { Countdown, Deadline }
-import ./directory { Directory, Node }
+import ./directory { Directory, Kind, Node }
 import ./export { BadExport, Export, spells }
 import ./give_back { GiveBack, Wanted, give_back }
 import ./outcome { allowed_additions_are_safe, is_safe }
@@ -14,11 +14,12 @@ part proofs/answer
 
 pub data NotInExport { node: Node }
 
-// The user has no access to a resource that was to be given back.
-pub data NoAccess { user: Node, resource: Node }
+// The user doesn't reach a resource that was to be given back, or a group that was to be kept.
+pub data NotReached { user: Node, node: Node }
 
-// `has_stranded` says that a wanted resource can't be given back.
-pub data Answer { text: Text, is_shortest: Bool, has_stranded: Bool }
+// `has_stranded` says that a wanted resource can't be given back, and `has_barred` that the user
+// can't be kept in a named group.
+pub data Answer { text: Text, is_shortest: Bool, has_stranded: Bool, has_barred: Bool }
 
 // Whether it reports a right plan for these names, in the directory that `source` has.
 pub spec fn is_answer(
@@ -34,29 +35,34 @@ pub spec fn is_answer(
         request.is_in(directory)
           and directory.nodes[request.person].name == user
           and directory.nodes[request.resource].name == resource
-          and has_each(directory, request.person, wanted.resources.names())
+          and has_all_named(directory, request.person, wanted)
           and reports_right_plan(directory, request, wanted, given)
       }
     }
   }
 }
 
-// Whether the person now has access to a resource of each of these names.
-spec fn has_each(directory: Directory, person: Int, names: [Text]) -> Bool {
+spec fn has_all_named(directory: Directory, person: Int, wanted: Wanted) -> Bool {
+  has_each(directory, person, :resource, wanted.resources.names())
+    and has_each(directory, person, :group, wanted.groups)
+}
+
+// Whether the person now reaches a node of this kind with each of these names.
+spec fn has_each(directory: Directory, person: Int, kind: Kind, names: [Text]) -> Bool {
   every name in names {
     any id, node in directory.nodes {
-      node.kind == :resource and node.name == name and leads_now(directory, person, id)
+      node.kind == kind and node.name == name and leads_now(directory, person, id)
     }
   }
 }
 
-// Whether the export's directory has this user, without access to one of these resources.
-spec fn lacks_access(parsed: Export, user: Str, names: [Text]) -> Bool {
+// Whether the export's directory has this user, who doesn't reach something that's named.
+spec fn lacks_access(parsed: Export, user: Str, wanted: Wanted) -> Bool {
   any directory: Directory {
     parsed.describes(directory) and any person in 0..directory.nodes.size {
       is_a(directory, person, :user)
         and directory.nodes[person].name == user
-        and not has_each(directory, person, names)
+        and not has_all_named(directory, person, wanted)
     }
   }
 }
@@ -73,6 +79,7 @@ spec fn reports_right_plan(
         and is_safe(directory, request, plan.removed, back.added)
         and given.is_shortest == (plan.is_shortest and back.is_fewest)
         and given.has_stranded == (back.stranded.size > 0)
+        and given.has_barred == (back.barred.size > 0)
         and reports(directory, request, plan, back, given.text)
     }
   }
@@ -82,14 +89,14 @@ pub fn answer(take source: List<u8>, user: Str, resource: Str, wanted: Wanted) -
   claim if succeeds { is_answer(old source, user, resource, wanted, result) }
   claim if succeeds { result.is_shortest or Deadline.check failed _ }
 
-  // Nothing is refused but an invalid export, a name that isn't in it, or a resource to give back
-  // that the user doesn't have.
+  // Nothing is refused but an invalid export, a name that isn't in it, or a named resource or group
+  // that the user doesn't reach.
   claim (fails BadExport)
     == not any parsed: Export { spells(old source, parsed) and parsed.is_valid() }
   claim every parsed: Export {
     if spells(old source, parsed) and parsed.is_valid() {
       if parsed.users.has(user) and any each in parsed.resources { each.name == resource } {
-        succeeds or lacks_access(parsed, user, wanted.resources.names())
+        succeeds or lacks_access(parsed, user, wanted)
       } else {
         fails
       }
@@ -103,7 +110,8 @@ pub fn answer(take source: List<u8>, user: Str, resource: Str, wanted: Wanted) -
     resource: look_up(directory, Node { kind: :resource, name: resource }),
   }
 
-  check_access(directory, request.person, wanted.resources.names())
+  check_access(directory, request.person, :resource, wanted.resources.names())
+  check_access(directory, request.person, :group, wanted.groups)
   plan = best_plan(directory, request)
   back = give_back(directory, request, plan.removed, wanted)
   proof allowed_additions_are_safe(directory, request, plan.removed, back.added)
@@ -111,18 +119,19 @@ pub fn answer(take source: List<u8>, user: Str, resource: Str, wanted: Wanted) -
     text: report.describe(directory, request, plan, back),
     is_shortest: plan.is_shortest and back.is_fewest,
     has_stranded: not back.stranded.is_empty(),
+    has_barred: not back.barred.is_empty(),
   }
 }
 
-fn check_access(directory: Directory, person: Size, names: [Text]) {
+fn check_access(directory: Directory, person: Size, kind: Kind, names: [Text]) {
   proved require person < directory.nodes.size, directory.nodes.all_distinct(node => node)
-  claim succeeds == has_each(directory, person, names)
+  claim succeeds == has_each(directory, person, kind, names)
 
   is_reached = walk(directory, directory.no_links(), person, :forward).has
   for name in names {
-    resource = Node { kind: :resource, name }
-    if not is_reached[look_up(directory, resource)] {
-      fail NoAccess { user: directory.nodes[person], resource }
+    node = Node { kind, name }
+    if not is_reached[look_up(directory, node)] {
+      fail NotReached { user: directory.nodes[person], node }
     }
   }
 }

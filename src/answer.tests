@@ -135,5 +135,6 @@ test "the printed additions, and what's still lost after them, match the model" 
   barred = groups.filter(group => losses.has(group))
   expect paragraph(printed, "Groups that user ann can't").filter(line => not line.ends_with(":"))
     == barred
+  expect given.has_barred == not barred.is_empty()
   expect fault_in(drawing, plan) is none and harm_in(with_added, plan) is none
 }

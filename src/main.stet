@@ -1,4 +1,5 @@
-// revplan [--time-limit SECONDS] [--give-back-all | --give-back NAME...] EXPORT USER RESOURCE
+// revplan [--time-limit SECONDS] [--give-back-all | --give-back NAME...] [--keep-in GROUP...]
+//   EXPORT USER RESOURCE
 //
 // Prints a plan, and changes nothing.
 must be proved
@@ -7,7 +8,7 @@ must not panic
 import cli
 import io
 import system
-import ./answer { Answer, NoAccess, NotInExport, answer, is_answer }
+import ./answer { Answer, NotInExport, NotReached, answer, is_answer }
 import ./deadline { Deadline }
 import ./export { BadExport }
 import ./give_back { Wanted }
@@ -22,6 +23,7 @@ data Options {
   time_limit: Seconds?,    // stop searching after this long, and print the best safe plan so far
   give_back_all: Bool,     // add the user to groups that give back all else that they'd lose
   give_back: List<Text>,   // give back just this resource
+  keep_in: List<Text>,     // keep the user in this group, unless it leads to RESOURCE
 }
   where not give_back_all or give_back.is_empty(), "use --give-back or --give-back-all, not both",
     not give_back.has(resource), "--give-back can't name RESOURCE itself"
@@ -31,11 +33,12 @@ Options is cli.Cli {
   user as "USER",
   resource as "RESOURCE",
   time_limit as "--time-limit SECONDS",
-  give_back as "--give-back NAME"
+  give_back as "--give-back NAME",
+  keep_in as "--keep-in GROUP"
 }
 
 fn Options.wanted(self) -> Wanted {
-  Wanted { resources: if @give_back_all { :all } else { :named(@give_back) } }
+  Wanted { resources: if @give_back_all { :all } else { :named(@give_back) }, groups: @keep_in }
 }
 
 // A whole number, however large. One that a Duration can't hold is as good as forever.
@@ -104,8 +107,8 @@ fn main() -> u8 {
   claim never uses Stdout except [cli.read, cli.report, io.write_stdout]
 
   // No request is skipped, an answer is always printed, and a script can tell by the exit code
-  // whether it all was, whether a named resource can't be given back, and whether the plan is a
-  // shortest one.
+  // whether it all was, whether a named resource or group can't be given back, and whether the plan
+  // is a shortest one.
   claim cli.read called
   claim after cli.read<Options>(_, _, _, _, _) returned options { run(options) called }
   claim after run(_) returned _ { io.write_stdout called }
@@ -114,7 +117,7 @@ fn main() -> u8 {
     result
       == if io.write_stdout failed _ {
         3
-      } else if given.has_stranded and not options.give_back_all {
+      } else if given.has_barred or (given.has_stranded and not options.give_back_all) {
         5
       } else if given.is_shortest {
         0
@@ -127,9 +130,13 @@ fn main() -> u8 {
   given = run(options) catch e {
     return match e {
       NotInExport(missing) => report_error(1, "the export has no {missing.node.label()}")
-      NoAccess(named) => report_error(
+      NotReached(named) if named.node.kind == :group => report_error(
         1,
-        "can't give back {named.resource.label()}: {named.user.label()} has no access to it",
+        "can't keep {named.user.label()} in {named.node.label()}: they aren't in it now",
+      )
+      NotReached(named) => report_error(
+        1,
+        "can't give back {named.node.label()}: {named.user.label()} has no access to it",
       )
       BadExport(bad) => report_error(2, "invalid export: {bad.message}")
       io.Error(reason) => report_error(2, "{reason}")
@@ -140,6 +147,6 @@ fn main() -> u8 {
     return report_error(3, "the plan wasn't printed in full: {e}")
   }
 
-  if given.has_stranded and not options.give_back_all { return 5 }
+  if given.has_barred or (given.has_stranded and not options.give_back_all) { return 5 }
   if given.is_shortest { 0 } else { 4 }
 }

@@ -65,6 +65,7 @@ test "an export that can't be read, or a wrong command line, exits with 2" with 
       == refused(2, `invalid export: user "a" is declared twice`)
     expect run_command("office.json ann").exit_code == 2
     expect run_command("--help").stdout.contains("EXPORT USER RESOURCE")
+    expect run_command("--help").stdout.contains("--keep-in GROUP")
   })
 }
 
@@ -546,5 +547,313 @@ test "a wrong request to give back is refused, even if there's nothing to remove
 
     expect run_command("--give-back printer - cy payroll", input: clerks)
       == refused(1, `can't give back resource "printer": user "cy" has no access to it`)
+  })
+}
+
+const mailing_lists = """
+  \{"users": ["ann", "bob", "cy"],
+   "groups": [\{"name": "Clerks", "users": ["ann", "bob"]},
+     \{"name": "Finance", "subgroups": ["Clerks"]},
+     \{"name": "Newsletter", "subgroups": ["Clerks"]},
+     \{"name": "Staff", "users": ["cy"], "subgroups": ["Clerks"]},
+     \{"name": "Town Hall", "subgroups": ["Staff"]},
+     \{"name": "Printers", "subgroups": ["Clerks"]},
+     \{"name": "Upstairs", "subgroups": ["Clerks"]},
+     \{"name": "Choir", "users": ["ann"]},
+     \{"name": "Social", "subgroups": ["Choir", "Clerks"]}],
+   "resources": [\{"name": "payroll", "granted_to": ["Finance"]},
+     \{"name": "ledger", "granted_to": ["Finance"]},
+     \{"name": "intranet", "granted_to": ["Staff"]},
+     \{"name": "wiki", "granted_to": ["Staff"]},
+     \{"name": "printer", "granted_to": ["Printers", "Upstairs"]}]}
+  """
+
+test "keeps the person in the named groups, and a repeated one counts once" with scenarios {
+  stdout = """
+    To end the access of user "ann" to resource "payroll", make 1 removal:
+
+    1. Remove user "ann" from group "Clerks"
+       Cuts "ann" > "Clerks" > "Finance" > "payroll"
+
+    Then, to give back other access, make 2 additions:
+
+    2. Add user "ann" to group "Newsletter"
+       Keeps them in it, as asked
+    3. Add user "ann" to group "Staff"
+       Keeps them in it, as asked
+       Gives back "intranet", "wiki"
+
+    Other resources that user "ann" loses:
+       "ledger"
+       "printer"
+
+    Groups that user "ann" is no longer in:
+       "Clerks"
+       "Finance"
+       "Printers"
+       "Upstairs"
+
+    Everyone else keeps exactly the access they have.
+
+    """
+  with_tool(() => {
+    expect run_command(
+      "--keep-in Staff --keep-in Newsletter --keep-in Staff - ann payroll",
+      input: mailing_lists,
+    ) == CommandResult { stdout }
+  })
+}
+
+test "a named group gets its own addition, even if another leads to it" with scenarios {
+  stdout = """
+    To end the access of user "ann" to resource "payroll", make 1 removal:
+
+    1. Remove user "ann" from group "Clerks"
+       Cuts "ann" > "Clerks" > "Finance" > "payroll"
+
+    Then, to give back other access, make 2 additions:
+
+    2. Add user "ann" to group "Staff"
+       Keeps them in it, as asked
+       Gives back "intranet", "wiki"
+    3. Add user "ann" to group "Town Hall"
+       Keeps them in it, as asked
+
+    Other resources that user "ann" loses:
+       "ledger"
+       "printer"
+
+    Groups that user "ann" is no longer in:
+       "Clerks"
+       "Finance"
+       "Newsletter"
+       "Printers"
+       "Upstairs"
+
+    Everyone else keeps exactly the access they have.
+
+    """
+  with_tool(() => {
+    expect run_command("--keep-in 'Town Hall' --keep-in Staff - ann payroll", input: mailing_lists)
+      == CommandResult { stdout }
+  })
+}
+
+test "a named group that the person still reaches needs nothing" with scenarios {
+  stdout = """
+    To end the access of user "ann" to resource "payroll", make 1 removal:
+
+    1. Remove user "ann" from group "Clerks"
+       Cuts "ann" > "Clerks" > "Finance" > "payroll"
+
+    Other resources that user "ann" loses:
+       "intranet"
+       "ledger"
+       "printer"
+       "wiki"
+
+    Groups that user "ann" is no longer in:
+       "Clerks"
+       "Finance"
+       "Newsletter"
+       "Printers"
+       "Staff"
+       "Town Hall"
+       "Upstairs"
+
+    Everyone else keeps exactly the access they have.
+
+    """
+  with_tool(() => {
+    expect run_command("--keep-in Social --keep-in Choir - ann payroll", input: mailing_lists)
+      == CommandResult { stdout }
+  })
+}
+
+test "a wanted resource that a kept group gives back needs no other addition" with scenarios {
+  stdout = """
+    To end the access of user "ann" to resource "payroll", make 1 removal:
+
+    1. Remove user "ann" from group "Clerks"
+       Cuts "ann" > "Clerks" > "Finance" > "payroll"
+
+    Then, to give back other access, make 3 additions:
+
+    2. Add user "ann" to group "Newsletter"
+       Keeps them in it, as asked
+    3. Add user "ann" to group "Staff"
+       Gives back "intranet", "wiki"
+    4. Add user "ann" to group "Upstairs"
+       Keeps them in it, as asked
+       Gives back "printer"
+
+    Resources that can't be given back, and the groups that gave them:
+       "ledger": "Finance"
+
+    Other resources that user "ann" loses:
+       "ledger"
+
+    Groups that user "ann" is no longer in:
+       "Clerks"
+       "Finance"
+       "Printers"
+
+    Everyone else keeps exactly the access they have.
+
+    """
+  with_tool(() => {
+    expect run_command(
+      "--give-back-all --keep-in Upstairs --keep-in Newsletter - ann payroll",
+      input: mailing_lists,
+    ) == CommandResult { stdout }
+  })
+}
+
+test "a named group gets its addition, even if one for a resource leads to it" with scenarios {
+  stdout = """
+    To end the access of user "ann" to resource "payroll", make 1 removal:
+
+    1. Remove user "ann" from group "Clerks"
+       Cuts "ann" > "Clerks" > "Finance" > "payroll"
+
+    Then, to give back other access, make 2 additions:
+
+    2. Add user "ann" to group "Staff"
+       Gives back "intranet", "wiki"
+    3. Add user "ann" to group "Town Hall"
+       Keeps them in it, as asked
+
+    Resources that can't be given back, and the groups that gave them:
+       "ledger": "Finance"
+
+    Other resources that user "ann" loses:
+       "ledger"
+       "printer"
+
+    Groups that user "ann" is no longer in:
+       "Clerks"
+       "Finance"
+       "Newsletter"
+       "Printers"
+       "Upstairs"
+
+    Everyone else keeps exactly the access they have.
+
+    """
+  with_tool(() => {
+    expect run_command(
+      "--give-back ledger --give-back wiki --keep-in 'Town Hall' - ann payroll",
+      input: mailing_lists,
+    ) == CommandResult { exit_code: 5, stdout }
+  })
+}
+
+test "the person is kept in a group with a time limit of 0" with scenarios {
+  stdout = """
+    To end the access of user "ann" to resource "payroll", make 1 removal:
+
+    1. Remove user "ann" from group "Clerks"
+       Cuts "ann" > "Clerks" > "Finance" > "payroll"
+
+    Then, to give back other access, make 1 addition:
+
+    2. Add user "ann" to group "Upstairs"
+       Keeps them in it, as asked
+       Gives back "printer"
+
+    Other resources that user "ann" loses:
+       "intranet"
+       "ledger"
+       "wiki"
+
+    Groups that user "ann" is no longer in:
+       "Clerks"
+       "Finance"
+       "Newsletter"
+       "Printers"
+       "Staff"
+       "Town Hall"
+
+    Everyone else keeps exactly the access they have.
+    The time limit ran out, so a shorter plan may exist.
+
+    """
+  with_tool(() => {
+    expect run_command(
+      "--time-limit 0 --give-back printer --keep-in Upstairs - ann payroll",
+      input: mailing_lists,
+    ) == CommandResult { exit_code: 4, stdout }
+  })
+}
+
+test "the person isn't kept in a group that leads to the resource, and it exits with 5"
+    with scenarios {
+  stdout = """
+    To end the access of user "ann" to resource "payroll", make 1 removal:
+
+    1. Remove user "ann" from group "Clerks"
+       Cuts "ann" > "Clerks" > "Finance" > "payroll"
+
+    Then, to give back other access, make 2 additions:
+
+    2. Add user "ann" to group "Newsletter"
+       Keeps them in it, as asked
+    3. Add user "ann" to group "Staff"
+       Keeps them in it, as asked
+       Gives back "intranet", "wiki"
+
+    Groups that user "ann" can't be kept in, as they lead to resource "payroll":
+       "Clerks"
+       "Finance"
+
+    Other resources that user "ann" loses:
+       "ledger"
+       "printer"
+
+    Groups that user "ann" is no longer in:
+       "Clerks"
+       "Finance"
+       "Printers"
+       "Upstairs"
+
+    Everyone else keeps exactly the access they have.
+
+    """
+  with_tool(() => {
+    expect run_command(
+      "--keep-in Finance --keep-in Staff --keep-in Clerks --keep-in Newsletter - ann payroll",
+      input: mailing_lists,
+    ) == CommandResult { exit_code: 5, stdout }
+  })
+}
+
+test "whether a group can be kept is judged after the removals that are printed" with scenarios {
+  options = each("--keep-in Tools", "--keep-in Tools --give-back-all")
+  with_tool(() => {
+    finished = run_command("{options} - ann payroll", input: contractors)
+    expect finished.exit_code == 0 and finished.stdout.contains(`Add user "ann" to group "Tools"`)
+
+    stopped = run_command("--time-limit 0 {options} - ann payroll", input: contractors)
+    expect stopped.exit_code == 5 and not stopped.stdout.contains("Add user")
+    expect stopped.stdout.contains("as they lead to resource \"payroll\":\n   \"Tools\"\n")
+  })
+}
+
+test "the first wrong group is refused, even if there's nothing to remove" with scenarios {
+  not_in = refused(1, `can't keep user "cy" in group "Newsletter": they aren't in it now`)
+  with_tool(() => {
+    expect run_command("--keep-in Staff --keep-in wiki - ann payroll", input: mailing_lists)
+      == refused(1, `the export has no group "wiki"`)
+    for options in ["--keep-in Newsletter", "--keep-in Newsletter --keep-in Absent"] {
+      expect run_command("{options} - cy payroll", input: mailing_lists) == not_in
+    }
+
+    expect run_command("--keep-in Zoo --keep-in Newsletter - cy payroll", input: mailing_lists)
+      == refused(1, `the export has no group "Zoo"`)
+    expect run_command("--keep-in Zoo --give-back printer - cy payroll", input: mailing_lists)
+      == refused(1, `can't give back resource "printer": user "cy" has no access to it`)
+    expect run_command("--keep-in Staff - cy payroll", input: mailing_lists) == CommandResult {
+      stdout: "Nothing to remove: user \"cy\" has no access to resource \"payroll\".\n",
+    }
   })
 }
