@@ -39,6 +39,15 @@ def check_stopped(title, export, limit):
     check_additions(title, export, ran.stdout)
 
 
+def check_kept(title, export, groups, options, exit_code, count):
+    keeping = [f"--keep-in={group}" for group in groups]
+    ran = run(title, export, ["--give-back-all", *keeping, *options], seconds=30)
+    assert ran.returncode == exit_code, f"{title}: exit code {ran.returncode}: {ran.stderr}"
+    kept = re.findall(r'to group "(.*)"\n   Keeps them in it, as asked$', ran.stdout, re.M)
+    assert kept == sorted(groups), f"{title}: she isn't kept in just the named groups"
+    assert len(check_additions(title, export, ran.stdout)) == count, title
+
+
 def own_groups(count):
     """Each resource comes by one or two groups of its own."""
     return team((f"{way}{i}", f"r{i}") for i in range(count) for way in "ab"[:1 + i % 2])
@@ -76,6 +85,12 @@ check_fewest("200 resources", crowded, count=200)
 check_fewest("20,000 resources", own_groups(20_000), count=20_000)
 check_fewest("a ring of 201 resources", ring(201), count=101)
 check_fewest("a ladder of 3,000", ladder(3_000), count=1)
+
+# Without being named, each of these would lose a tie to its twin.
+twins = [f"b{i}" for i in range(1, 20_000, 2)]
+check_kept("10,000 kept groups", own_groups(20_000), twins, [], exit_code=0, count=20_000)
+check_kept("the same with no search", own_groups(20_000), twins, ["--time-limit", "0"],
+           exit_code=4, count=20_000)
 
 check_stopped("20,000 resources with no search", own_groups(20_000), limit=0)
 check_stopped("300 overlapping groups", overlapping_groups(300), limit=1)
