@@ -186,6 +186,7 @@ pub fn give_back(
   (kept, barred) = kept_and_barred(directory, request, removed, wanted)
   lost = wanted_back(directory, request, removed, wanted, kept)
   if lost.is_empty() {
+    proof each_kept_group_counts(kept)
     return GiveBack { added: kept, kept, barred, stranded: [], is_fewest: true }
   }
 
@@ -197,9 +198,15 @@ pub fn give_back(
 
   stranded = lost.filter(resource => first[resource] >= allowed.size)
   resources = lost.filter(resource => first[resource] < allowed.size)
-  proof enough_is_giving_all(directory, request, removed, wanted, allowed, resources)
+  proof enough_is_giving_all(directory, request, removed, wanted, allowed, kept, resources)
   (others, is_fewest) = groups_for(directory, request, removed, allowed, resources)
+  spec chosen = others
   added = in_order(kept + others)
+  proof kept_groups_are_extra(
+    directory, removed, allowed, resources, kept, chosen, added, is_fewest,
+  )
+  prove includes(added, kept) and includes(added, chosen)
+  prove gives_all(directory, removed, allowed, resources, added)
   prove is_enough(directory, request, removed, wanted, added)
   GiveBack { added, kept, barred, stranded, is_fewest }
 }

@@ -36,13 +36,15 @@ proof fn allowed_chains_stay(
   stays_inside(directory, removed, inside, group, node)
 }
 
-// The additions that are enough are just the allowed groups that lead to all these resources.
+// Additions that have the kept groups are enough just if they're allowed, and lead to all the
+// resources that are left.
 proof fn enough_is_giving_all(
   directory: Directory,
   request: Request,
   removed: [Bool],
   wanted: Wanted,
   allowed: [Size],
+  kept: [Size],
   resources: [Size],
 ) {
   require lists_allowed(directory, request, removed, allowed)
@@ -50,12 +52,58 @@ proof fn enough_is_giving_all(
   require every node in 0..directory.nodes.size {
     resources.has(node)
       == (is_wanted(directory, request, removed, wanted, node)
+        and not any_leads(directory, removed, kept, node)
         and can_give(directory, request, removed, node))
   }
 
   claim every groups: List<Size> {
-    is_enough(directory, request, removed, wanted, groups)
-      == gives_all(directory, removed, allowed, resources, groups)
+    if includes(groups, kept) {
+      is_enough(directory, request, removed, wanted, groups)
+        == gives_all(directory, removed, allowed, resources, groups)
+    }
+  }
+}
+
+proof fn each_kept_group_counts(kept: [Size]) {
+  require kept.strictly_sorted((a, b) => a < b)
+  claim every rival: List<Size> {
+    if includes(rival, kept) { kept.size <= rival.size }
+  } by {
+    pigeonhole(kept, group => group, rival)
+  }
+}
+
+// The kept groups lead to none of the resources that are left, so any rival falls into those groups
+// and a rival to `others`.
+proof fn kept_groups_are_extra(
+  directory: Directory,
+  removed: [Bool],
+  allowed: [Size],
+  resources: [Size],
+  kept: [Size],
+  others: [Size],
+  added: [Size],
+  is_fewest: Bool,
+) {
+  require kept.strictly_sorted((a, b) => a < b)
+  require every resource in resources { not any_leads(directory, removed, kept, resource) }
+  require added.size <= kept.size + others.size
+  require every group in added { kept.has(group) or others.has(group) }
+  require every rival: List<Size> {
+    if gives_all(directory, removed, allowed, resources, rival) {
+      if is_fewest { others.size <= rival.size } else { not is_part_of(rival, others) }
+    }
+  }
+
+  claim every rival: List<Size> {
+    if includes(rival, kept) and gives_all(directory, removed, allowed, resources, rival) {
+      if is_fewest { added.size <= rival.size } else { not is_part_of(rival, added) }
+    }
+  } by {
+    rest = rival.filter(group => not kept.has(group))
+    prove gives_all(directory, removed, allowed, resources, rest)
+    prove if is_fewest { others.size <= rest.size } else { not is_part_of(rest, others) }
+    pigeonhole(kept, group => group, rival.filter(group => kept.has(group)))
   }
 }
 
