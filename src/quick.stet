@@ -86,6 +86,8 @@ pub fn first_leading(directory: Directory, removed: [Bool], starts: [Size]) -> L
     while not pending.is_empty() {
       invariant first.size == directory.nodes.size,
         is_led_to(directory, removed, starts, first, at + 1)
+
+      // Every earlier start has been visited, in its own turn or before.
       invariant every done in 0..at { first[starts[done]] <= done }
       invariant first[start] <= at or pending.has(start)
       invariant every node in pending {

@@ -35,6 +35,8 @@ pub fn walk(directory: Directory, removed: [Bool], start: Size, direction: Direc
     for at, link in links_ahead(directory, node, direction) {
       invariant lists_flagged(nodes, has)
       invariant if direction == :forward { is_tree(directory, removed, start, nodes) }
+
+      // Only nodes that are joined to the start are ever listed.
       invariant every n in nodes { is_joined(directory, removed, start, n, direction) }
       invariant every i in 0..done { is_explored(directory, removed, has, nodes[i], direction) }
       invariant every i in 0..at {

@@ -101,6 +101,8 @@ proof fn kept_groups_are_extra(
     }
   } by {
     rest = rival.filter(group => not kept.has(group))
+
+    // Without the kept groups, the rival still leads to every resource that's left.
     prove gives_all(directory, removed, allowed, resources, rest)
     prove if is_fewest { others.size <= rest.size } else { not is_part_of(rest, others) }
     pigeonhole(kept, group => group, rival.filter(group => kept.has(group)))

@@ -28,6 +28,7 @@ proof fn one_more_part(parts: [List<Need>], at: Int, count: Int, more: Int) {
     cover_is_no_smaller(parts[at], more, rival.filter(group => is_used(group, parts[at])))
     rest = rival.filter(group => not is_used(group, parts[at]))
     prove every earlier in 0..at { covers(rest, parts[earlier]) } by {
+      // The filter drops no group that an earlier part can use.
       prove every need in parts[earlier] {
         every group in need {
           is_used(group, parts[earlier]) and not is_used(group, parts[at])
