@@ -4,7 +4,11 @@ Finds the fewest group membership removals that end one user's access to one res
 everyone else's access as it is. It prints a plan, and changes nothing.
 
 Build it with `stet release -o out/revplan`, and run it as
-`revplan [--time-limit SECONDS] [--give-back-all | --give-back NAME...] EXPORT USER RESOURCE`:
+
+    revplan [--time-limit SECONDS] [--give-back-all | --give-back NAME...] [--keep-in GROUP...]
+      EXPORT USER RESOURCE
+
+For example:
 
     $ out/revplan examples/office.json ann payroll
     To end the access of user "ann" to resource "payroll", make 2 removals:
@@ -33,13 +37,14 @@ user's own groups:
        "Finance": "cy", "dee"
        "Treasury": "cy"
 
-It exits with 0 for a shortest plan or if there's no access to end, 1 if the export has no such user
-or resource or the user doesn't have one that `--give-back` names, 2 for a wrong command line or an
-export that's unreadable or invalid, 3 if the plan couldn't be printed, and 4 for a plan that may not
-be shortest. It's 5 in place of 0 or 4 if a resource that `--give-back` names can't be given back.
+It exits with 0 for a shortest plan or if there's no access to end, 1 if the export has no such user,
+resource or group or the user doesn't reach one that `--give-back` or `--keep-in` names, 2 for a wrong
+command line or an export that's unreadable or invalid, 3 if the plan couldn't be printed, and 4 for a
+plan that may not be shortest. It's 5 in place of 0 or 4 if a resource that `--give-back` names can't
+be given back, or the user can't be kept in a group that `--keep-in` names.
 
-A script should put `--` before EXPORT, and write `--give-back=NAME`, or a name that begins with a
-dash is taken for an option, and `-h` prints the help and exits with 0.
+A script should put `--` before EXPORT, and write `--give-back=NAME` and `--keep-in=GROUP`, or a name
+that begins with a dash is taken for an option, and `-h` prints the help and exits with 0.
 
 ## Giving back other access
 
@@ -62,6 +67,29 @@ removals are made. You get the fewest such additions that give back all that's w
 of equally few, those whose sorted names come first. They may bring back resources that you didn't
 name. The user's lists of losses then tell what's lost after the additions too.
 
+## Keeping the user in groups
+
+`--keep-in GROUP`, which may be repeated, names a group that the user reaches now and should stay in,
+such as a mailing list. The removals stay the same. Each named group that they cost the user gets an
+addition of its own, even if another addition leads to it. One that the user still reaches needs none.
+
+    Then, to give back other access, make 2 additions:
+
+    2. Add user "ann" to group "Newsletter"
+       Keeps them in it, as asked
+    3. Add user "ann" to group "Staff"
+       Keeps them in it, as asked
+       Gives back "intranet", "wiki"
+
+It works alone, with either option to give back, and with any time limit. The other additions share
+that section, and are chosen for the wanted resources that these don't give back.
+
+A named group that still leads to RESOURCE after the removals gets no addition, since that would give
+the access back. The rest of the plan is printed, the exit code is 5, and this follows the additions:
+
+    Groups that user "ann" can't be kept in, as they lead to resource "payroll":
+       "Finance"
+
 ## A time limit
 
 The search can be slow. After 5 seconds it says so once, on standard error, and goes on until it has
@@ -79,7 +107,7 @@ memberships. Reading the export and writing the report don't count toward the li
 
 The one limit and the one notice cover the search for additions too. If time runs out in either
 search, the additions may not be the fewest, but they give back just as much of what's wanted, and
-none can be spared.
+none can be spared. Those that `--keep-in` asks for take no search, and are made all the same.
 
 ## The export
 
@@ -144,8 +172,8 @@ with chains of any length and any circles. `is_answer` in src/answer.stet joins 
 - The directory that's searched has exactly the export's users, groups, resources, memberships and
   grants, each of them once.
 - The plan is for the user and the resource of exactly the given names. A valid export that has both
-  is only refused if a name to give back isn't a resource that the user has access to, and then it
-  always is.
+  is only refused if a name to give back isn't a resource that the user has access to, or a name to
+  keep them in isn't a group that they reach, and then it always is.
 
 **The removals** (src/plan.stet, in the terms of src/rules.stet and src/chains.stet), wherever the search
 is stopped
@@ -163,8 +191,10 @@ is stopped
 - In the directory with all the removals and additions made, the user doesn't reach the resource, or
   any resource or group that they didn't before. Every other user has exactly the resources they had.
 - They give back every wanted resource that any such addition can.
-- No fewer would do after those removals, unless they're marked as stopped. That only happens if the
-  deadline stopped the search, and then none of them can be spared.
+- Each named group that the removals cost the user has one addition of its own, unless it leads to the
+  resource after the removals.
+- No fewer would do both after those removals, unless they're marked as stopped. That only happens if
+  the deadline stopped the search, and then none of them can be spared.
 
 **The report** (src/explain.stet, and src/wording.stet for its text)
 - It lists each of the plan's removals once, and no others. It says "Nothing to remove" just when the
@@ -172,7 +202,10 @@ is stopped
 - Each removal comes with a real chain from the user to the resource, which it cuts and no other
   removal does.
 - It lists each addition once, with exactly the resources that the removals cost the user and that the
-  group leads to afterward.
+  group leads to afterward. It says "Keeps them in it" just for the named groups that the removals cost
+  the user.
+- It lists exactly the named groups that the removals cost the user and that still lead to the
+  resource.
 - It lists exactly the wanted resources that can't be given back, each with exactly the groups that are
   granted it and that the user reached before.
 - The losses that it lists are exactly the other resources, and the groups, that the user reached
@@ -185,10 +218,11 @@ is stopped
 **The command** (src/main.stet)
 - Apart from its help, it prints nothing on standard output but that report, once. For a command line
   that asks for a plan, it exits with 0, 4 or 5 just when the whole report was written. It's 5 just
-  when a named resource can't be given back, and 0 only if neither search is marked as stopped.
+  when a named resource can't be given back or the user can't be kept in a named group, and 0 only if
+  neither search is marked as stopped.
 - The stopwatch is given the command line's limit.
 - It answers every such command line, unless the export can't be read, is invalid or lacks a name, or
-  the user has no access to a resource that's named to be given back.
+  the user doesn't reach a resource or group that an option names.
 - It never panics: no index is out of range, no number overflows and no recursion is too deep.
 - Working out the answer always ends, wherever it's stopped and even if it never is. That's proved
   with a countdown in place of the clock (src/proofs/answer.stet).
@@ -203,7 +237,8 @@ the library's `Int.hex` returns.
 
 - That those types and words are the ones that this page shows.
 - Parsing the command line, choosing the file or standard input, the error messages, and which of the
-  codes 1, 2 and 3 goes with each. That the two options to give back want what this page says.
+  codes 1, 2 and 3 goes with each. Which of several wrong names is reported. That `--keep-in` and the
+  two options to give back want what this page says.
 - That of equally few additions, those whose names come first are chosen.
 - That the search runs under that stopwatch, and stops soon after its limit. That a limit of 0 gives
   the user's own memberships, that a stopped search gives the best removals that it found, and that
