@@ -160,6 +160,7 @@ preferring the groups nearest the user (src/quick.stet).
 - **Time grows exponentially when many groups overlap.** With three resources for each group, and each
   resource granted to three groups at random, 60 groups take about a second, and 70 take 10.
 - Time and memory are quadratic if thousands of groups each lead to thousands of wanted resources.
+- Time is quadratic in the number of groups that `--keep-in` names: 60,000 take about 7 seconds.
 
 ## What's proved
 
