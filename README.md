@@ -167,35 +167,37 @@ preferring the groups nearest the user (src/quick.stet).
 The proofs run from the bytes of the export to the text that's printed. They hold for every export,
 with chains of any length and any circles. `is_answer` in src/answer.stet joins them into one claim.
 
+They take the request as given. That the command line is read into the right user, resource, time
+limit, resources to give back and groups to keep is only tested.
+
 **Reading** (src/export.stet)
 - An export is accepted just when it's JSON of the right shape, declares no name twice, and lists no
   member that it doesn't declare.
 - The directory that's searched has exactly the export's users, groups, resources, memberships and
   grants, each of them once.
-- The plan is for the user and the resource of exactly the given names. A valid export that has both
-  is only refused if a name to give back isn't a resource that the user has access to, or a name to
-  keep them in isn't a group that they reach, and then it always is.
+- The plan is for the user and the resource of exactly the given names.
+- If a valid export has both, the request is refused just when it names a resource to give back, or a
+  group to keep, that the user doesn't reach now.
 
-**The removals** (src/plan.stet, in the terms of src/rules.stet and src/chains.stet), wherever the search
-is stopped
+**The removals** (src/plan.stet, in the terms of src/rules.stet and src/chains.stet), even if time
+runs out
 - The plan removes only memberships, and afterward no chain leads from the user to the resource.
 - With all the removals applied together, every other user reaches exactly the resources that they
   did before.
-- No plan that does both is shorter, unless it's marked as stopped.
-- If a plan of just the user's own memberships is as short, it's the one that's chosen. So no plan
-  is longer than that.
-- It's only marked as stopped if the deadline stopped it, and a stopwatch with no limit never does.
+- No plan that does both is shorter, unless the report says that time ran out.
+- The plan either removes just the user's own memberships that lead to the resource, or is shorter
+  than that.
 
-**The additions** (src/give_back.stet and src/outcome.stet), wherever the search is stopped
+**The additions** (src/give_back.stet and src/outcome.stet), even if time runs out
 - Each is to a group that the user reached before, and that doesn't lead to the resource after the
   removals.
 - In the directory with all the removals and additions made, the user doesn't reach the resource, or
   any resource or group that they didn't before. Every other user has exactly the resources they had.
-- They give back every wanted resource that any such addition can.
-- Each named group that the removals cost the user has one addition of its own, unless it leads to the
-  resource after the removals.
-- No fewer would do both after those removals, unless they're marked as stopped. That only happens if
-  the deadline stopped the search, and then none of them can be spared.
+- They give back every lost resource that's asked for, if any such addition can.
+- Each `--keep-in` group that the removals cost the user has one addition of its own, unless it leads
+  to the resource after the removals.
+- After those removals, no fewer additions would give back those resources and keep those groups,
+  unless the report says that time ran out. Even then, none of them can be left out.
 
 **The report** (src/explain.stet, and src/wording.stet for its text)
 - It lists each of the plan's removals once, and no others. It says "Nothing to remove" just when the
@@ -203,30 +205,30 @@ is stopped
 - Each removal comes with a real chain from the user to the resource, which it cuts and no other
   removal does.
 - It lists each addition once, with exactly the resources that the removals cost the user and that the
-  group leads to afterward. It says "Keeps them in it" just for the named groups that the removals cost
-  the user.
-- It lists exactly the named groups that the removals cost the user and that still lead to the
-  resource.
-- It lists exactly the wanted resources that can't be given back, each with exactly the groups that are
-  granted it and that the user reached before.
+  group leads to afterward. It says "Keeps them in it" under just the `--keep-in` groups.
+- The groups that it says the user can't be kept in are exactly the `--keep-in` groups that the
+  removals cost them and that still lead to the resource.
+- It lists exactly the lost resources that are asked for and can't be given back, each with exactly the
+  groups that are granted it and that the user reached before.
+- In both lists, "can't" means after this plan's removals. Other removals, even as few, might allow it.
 - The losses that it lists are exactly the other resources, and the groups, that the user reached
   before and doesn't after the removals and additions.
 - It names every other user who reached a group before and doesn't afterward, once for each such
   group, and nobody else.
-- It ends with the line about the time limit just when either search is marked as stopped.
+- It only says that time ran out if the timer stopped a search, and a timer with no limit never does.
 - A printed name never holds a line feed, an escape code or any other byte below a space.
 
 **The command** (src/main.stet)
 - Apart from its help, it prints nothing on standard output but that report, once. For a command line
-  that asks for a plan, it exits with 0, 4 or 5 just when the whole report was written. It's 5 just
-  when a named resource can't be given back or the user can't be kept in a named group, and 0 only if
-  neither search is marked as stopped.
-- The stopwatch is given the command line's limit.
+  that asks for a plan, it exits with 0, 4 or 5 just when the whole report was written.
+- Of those, it's 5 if a `--give-back` resource can't be given back or the user can't be kept in a
+  `--keep-in` group. Otherwise it's 4 if the report says that time ran out, and 0 if it doesn't.
+- The timer is set to the request's limit. That the searches use that timer is only tested.
 - It answers every such command line, unless the export can't be read, is invalid or lacks a name, or
   the user doesn't reach a resource or group that an option names.
 - It never panics: no index is out of range, no number overflows and no recursion is too deep.
-- Working out the answer always ends, wherever it's stopped and even if it never is. That's proved
-  with a countdown in place of the clock (src/proofs/answer.stet).
+- Working out the answer always ends, with or without a time limit. That's proved with a countdown in
+  place of the clock (src/proofs/answer.stet).
 
 **Where the proofs stop.** They say nothing about how long the search takes, or about running out of
 memory. They rely on the claims of Stet's libraries, such as its JSON reader, and on the operating
@@ -237,13 +239,13 @@ the library's `Int.hex` returns.
 ## What's only tested
 
 - That those types and words are the ones that this page shows.
-- Parsing the command line, choosing the file or standard input, the error messages, and which of the
-  codes 1, 2 and 3 goes with each. Which of several wrong names is reported. That `--keep-in` and the
-  two options to give back want what this page says.
+- Reading the command line, choosing the file or standard input, the error messages, and which of the
+  codes 1, 2 and 3 goes with each. Which of several wrong names is reported.
+- That `--keep-in` and the two options to give back don't change which removals are chosen.
 - That of equally few additions, those whose names come first are chosen.
-- That the search runs under that stopwatch, and stops soon after its limit. That a limit of 0 gives
-  the user's own memberships, that a stopped search gives the best removals that it found, and that
-  one which finishes in time prints what it would have anyway.
+- That a search stops soon after its time limit, and never early. That a limit of 0 gives the user's
+  own memberships, that a stopped search gives the best removals that it found, and that one which
+  finishes in time prints what it would have anyway.
 - The notice after 5 seconds.
 - That the order of the export never affects the output of a search that finishes, and that lists are
   in the order of their names.
