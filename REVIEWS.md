@@ -50,3 +50,78 @@ someone. The first two use this export:
 6. **A name with a private-use character from U+10FE80 to U+10FEFF can't be given on the command line.**
    For a user with such a name, it says that the export has no such user, and exits with 1. I don't
    count it as a bug, since it refuses and no real directory is likely to have one.
+
+## 2027-01-07, of commit 73244b4
+
+**One bug found, of speed.** I saw no wrong plan.
+
+### Bug: users who have nothing to do with a request turn a second's search into minutes
+
+Ann and bob are in the same teams, two in each department. Each department heads a line of nested
+groups of its own, and the last is granted pay. The other users are in flat groups that are granted
+nothing, and are linked to none of those. Save this as make.py:
+
+    import json, sys
+    depts, depth, others = map(int, sys.argv[1:])
+    groups = [{"name": f"other{g}", "users": [f"x{(g * 10 + i) % others}" for i in range(100)]}
+              for g in range(others // 10)]
+    for d in range(depts):
+        inner = [f"team{d}a", f"team{d}b"]
+        groups += [{"name": team, "users": ["ann", "bob"]} for team in inner]
+        for level in range(depth):
+            groups.append({"name": f"g{d}-{level}", "subgroups": inner})
+            inner = [f"g{d}-{level}"]
+    pay = {"name": "pay", "granted_to": [f"g{d}-{depth - 1}" for d in range(depts)]}
+    users = ["ann", "bob"] + [f"x{i}" for i in range(others)]
+    json.dump({"users": users, "groups": groups, "resources": [pay]}, sys.stdout)
+
+Then run `python3 make.py 10 4 100000 | out/revplan - ann pay`. These are the release build's times:
+
+| Arguments    | Ann's groups | Other users | Seconds |
+|--------------|--------------|-------------|---------|
+| 10 4 0       | 20           | none        | 0.6     |
+| 10 4 1000    | 20           | 1,000       | 4       |
+| 10 4 10000   | 20           | 10,000      | 36      |
+| 10 4 100000  | 20           | 100,000     | **530** |
+| 5 7 0        | 10           | none        | 0.15    |
+| 5 7 100000   | 10           | 100,000     | **58**  |
+
+**The right answer** is the same plan in a second or two. The other users can't affect it, the large
+export is read in 0.2 seconds, and the output is the same byte for byte with them or without: 11
+removals for 10 departments, and 6 for 5. README.md says that with 100,000 users and a million
+memberships, which is this size, "a request for someone in 10 groups takes 1 to 3 seconds". It warns
+of dozens of memberships, but not that unrelated users multiply the time.
+
+**What the program did:** it printed the right plan, after up to nine minutes. `--time-limit 2` gave
+one just as short, but with exit code 4.
+
+It isn't only this shape, though few of my drawn exports were hard enough to show it. Two drawn
+hierarchies, of 42 and 67 groups with ann in 12 and 14, each took under a second alone. Beside the
+same 100,000 users, neither was done in 240.
+
+### What else I tried
+
+- The release build, on odd paths, pipes and options, and with closed or full standard streams. An
+  interrupt, a hangup or a termination ends it at once, with no plan. A slow reader gets the whole plan.
+- Every Unicode character as a name: each reads back as JSON, in order. Half a surrogate pair, repeats
+  that are spelled with escapes, and a million open brackets are refused.
+- For time alone: 63,000 drawn layered hierarchies with colleagues who share ann's groups, and 6,000
+  drawn companies with `--give-back-all`. None of these small exports took over 3 seconds.
+- A million users and ten million memberships, in 700 MB, took 8 seconds for someone in 10 groups.
+
+### For the owner to decide
+
+README.md names the first three, so they look deliberate. The exports start from test/exports.py.
+
+1. **One hard part costs a time-limited plan all its easy savings.** Take `ring_of_conflicts(60)`, and
+   add 20 groups in finance, each of which ann alone reaches by five teams. One removal for each would
+   do, for 127 in all. `--time-limit 5` prints 207.
+2. **So it does for additions.** `overlapping_groups(100)` gets 54 with `--give-back-all --time-limit 2`.
+   Add 200 resources, each granted to a group of its own (app0 and so on) and to one group, zall, with
+   ann's team in them all. One more addition would do, but it prints 254.
+3. **The time limit doesn't bound the wait.** Ann's two teams are in a department of 100,000 users,
+   which is in Old. Those users are also in New. Both Old and New are granted pay, and are in the same
+   20,000 mailing lists. With 100,000 unrelated users too, `--time-limit 1` took 37 seconds, and exited
+   with 0. A script that relies on the limit would be surprised.
+4. **The blank Braille character, U+2800, is printed as it is.** A group name with it in place of a
+   space can pass for another. That's like the look-alike letters that NOTES.md allows.
